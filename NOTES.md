@@ -1,0 +1,13 @@
+# Notes
+
+## Open questions
+- Is a graph with no edges a circuit? SPEC.md doesn't say. Here it has no trails, nothing in its report, and isn't a circuit, so a caller who is told of a circuit can always read its trail.
+- Does "comparing nodes" mean equality or order? Here it's an order, since equality alone takes quadratic time to number the nodes.
+
+## Rules that must always hold
+1. Every edge that I give is travelled exactly once.
+2. A trail never jumps: each step starts where the one before it ended.
+3. A directed edge is never travelled backward.
+4. No cover has fewer trails, and if a single circuit exists, that's what I get.
+5. If I don't get a circuit, I'm told exactly which nodes are unbalanced, and one node of each piece if there are several.
+6. Once nodes are numbered, time is linear, and no trail is too long for the stack.

@@ -1,0 +1,3 @@
+# euler
+
+Covers every edge of a multigraph exactly once with the fewest possible trails.
