@@ -2,3 +2,83 @@
 // nodes that prevent a single circuit.
 
 pub module
+
+import ./core/graph { Graph, Link, Move, edge_of, is_forward }
+import ./core/hierholzer { Route, fewest_routes }
+
+// Whether the edges are :directed, from their first end to their second, or :undirected.
+pub type Kind = graph.Kind
+
+// An edge is travelled forward if the step starts at its first end. A loop always is.
+pub type Direction = forward | backward
+
+// One of your edges, its index in your list, and the way that it's travelled.
+pub data Step<Edge> { edge: Edge, index: Size, direction: Direction }
+
+// One or more steps, each of which starts where the one before it ended. A trail is closed if it
+// ends at the node where it starts.
+pub data Trail<Edge, Node> { start: Node, end: Node, is_closed: Bool, steps: List<Step<Edge>> }
+
+pub data Cover<Edge, Node> {
+  // Together these have each edge once. The open ones come first.
+  trails: List<Trail<Edge, Node>>,
+}
+
+// Whether the cover is one closed trail. That's false if there are no edges.
+pub fn Cover.is_circuit(self) -> Bool { @trails.size == 1 and @trails[0].is_closed }
+
+// The edge at this index has an end that isn't in 0..node_count.
+pub data UnknownNode { index: Size, node: Int }
+
+UnknownNode is Shown {
+  fn text(self) -> Text {
+    "edge {@index} has an end at node {@node}, which is out of range"
+  }
+}
+
+// Covers edges whose nodes are numbered in 0..node_count, in time that's linear in the edges and
+// the nodes. `ends` is called once for each edge.
+pub fn cover_numbered<Edge: Copy>(
+  edges: [Edge],
+  kind: Kind,
+  node_count: Size,
+  ends: fn(Edge) -> (Int, Int),
+) -> Cover<Edge, Int> fails UnknownNode {
+  var links = List<Link>()
+  for index, edge in edges {
+    (from, to) = ends(edge)
+    if not 0 <= from < node_count { fail UnknownNode { index, node: from } }
+    if not 0 <= to < node_count { fail UnknownNode { index, node: to } }
+    links.push(Link { from, to })
+  }
+
+  cover_graph(edges, Graph { kind, node_count, links }, node => Int(node))
+}
+
+// Covers a graph, and gives the answer in terms of the caller's own edges and nodes.
+fn cover_graph<Edge: Copy, Node: Owned>(
+  edges: [Edge],
+  numbered: Graph,
+  node_at: fn(Size) -> Node,
+) -> Cover<Edge, Node> {
+  routes = fewest_routes(numbered)
+  Cover { trails: routes.map(route => trail_of(edges, route, node_at)) }
+}
+
+fn trail_of<Edge: Copy, Node>(
+  edges: [Edge],
+  route: Route,
+  node_at: fn(Size) -> Node,
+) -> Trail<Edge, Node> {
+  Trail {
+    start: node_at(route.start),
+    end: node_at(route.end),
+    is_closed: route.start == route.end,
+    steps: route.moves.map(move => step_of(edges, move)),
+  }
+}
+
+fn step_of<Edge: Copy>(edges: [Edge], move: Move) -> Step<Edge> {
+  index = edge_of(move)
+  Step { edge: edges[index], index, direction: if is_forward(move) { :forward } else { :backward } }
+}

@@ -1,0 +1,78 @@
+// Slow, plain answers from the words of SPEC.md. Nothing here calls the package's functions.
+import euler { Kind, Trail }
+
+pub type Pair = (Int, Int)
+
+// Checks that every edge appears exactly once, and that each step starts where the last one ended.
+pub fn expect_valid(edges: [Pair], kind: Kind, trails: [Trail<Pair, Int>]) {
+  var times_seen = List<Int>.filled(edges.size, 0)
+  for trail in trails {
+    expect not trail.steps.is_empty()
+    var at = trail.start
+    for step in trail.steps {
+      expect step.edge == edges[step.index]
+      times_seen[step.index] += 1
+      (first, second) = step.edge
+      if kind is :directed or first == second { expect step.direction == :forward }
+      (from, to) = if step.direction is :forward { (first, second) } else { (second, first) }
+      expect from == at
+      at = to
+    }
+
+    expect at == trail.end
+    expect trail.is_closed == (trail.start == trail.end)
+  }
+
+  expect times_seen.all(times => times == 1)
+}
+
+// The fewest trails in any cover. It searches every order and direction of the edges, and knows
+// nothing about degrees.
+pub fn fewest_trails(edges: [Pair], kind: Kind) -> Int {
+  if edges.is_empty() { return 0 }
+
+  // For each set of edges, the fewest trails that draw it and leave the pen at each node.
+  var best = List.filled(1 << edges.size, Map<Int, Int>())
+  for (first, second) in edges {
+    best[0][first] = 1
+    best[0][second] = 1
+  }
+
+  for drawn in 0..best.size {
+    for pen, trails in copy best[drawn] {
+      for (after, from, to) in next_strokes(edges, kind, drawn) {
+        needed = if from == pen { trails } else { trails + 1 }
+        best[after][to] = min(needed, best[after].get(to) else needed)
+      }
+    }
+  }
+
+  best[best.size - 1].values().min() else panic("every set of edges can be drawn")
+}
+
+// Whether one trail can have every edge and end where it began, by the same kind of search.
+pub fn has_circuit(edges: [Pair], kind: Kind) -> Bool {
+  (home, _) = edges.first() else return false
+  var reached = List.filled(1 << edges.size, Set<Int>())
+  reached[0].add(home)
+  for drawn in 0..reached.size {
+    for (after, from, to) in next_strokes(edges, kind, drawn) {
+      if reached[drawn].has(from) { reached[after].add(to) }
+    }
+  }
+
+  reached[reached.size - 1].has(home)
+}
+
+// Each way to draw one more edge, as the set of edges afterward and the stroke's two ends.
+fn next_strokes(edges: [Pair], kind: Kind, drawn: Int) -> List<(Int, Int, Int)> {
+  var strokes = List<(Int, Int, Int)>()
+  for index, (first, second) in edges {
+    after = drawn | (1 << index)
+    if after == drawn { continue }
+    strokes.push((after, first, second))
+    if kind is :undirected { strokes.push((after, second, first)) }
+  }
+
+  strokes
+}
