@@ -3,8 +3,10 @@
 
 pub module
 
+import ./core/balance { unbalanced_nodes }
 import ./core/graph { Graph, Link, Move, edge_of, is_forward }
 import ./core/hierholzer { Route, fewest_routes }
+import ./core/pieces { lowest_nodes }
 
 // Whether the edges are :directed, from their first end to their second, or :undirected.
 pub type Kind = graph.Kind
@@ -19,9 +21,16 @@ pub data Step<Edge> { edge: Edge, index: Size, direction: Direction }
 // ends at the node where it starts.
 pub data Trail<Edge, Node> { start: Node, end: Node, is_closed: Bool, steps: List<Step<Edge>> }
 
+// The fewest trails that cover the edges, and the nodes that prevent a single circuit. Both lists
+// of nodes are in rising order.
 pub data Cover<Edge, Node> {
   // Together these have each edge once. The open ones come first.
   trails: List<Trail<Edge, Node>>,
+  // The nodes of odd degree, or with unequal incoming and outgoing edges if directed.
+  unbalanced: List<Node>,
+  // The lowest node of each piece if the edges are disconnected, and otherwise empty. Directions
+  // are ignored, and a node with no edges isn't a piece.
+  pieces: List<Node>,
 }
 
 // Whether the cover is one closed trail. That's false if there are no edges.
@@ -62,7 +71,12 @@ fn cover_graph<Edge: Copy, Node: Owned>(
   node_at: fn(Size) -> Node,
 ) -> Cover<Edge, Node> {
   routes = fewest_routes(numbered)
-  Cover { trails: routes.map(route => trail_of(edges, route, node_at)) }
+  lowest = lowest_nodes(numbered)
+  Cover {
+    trails: routes.map(route => trail_of(edges, route, node_at)),
+    unbalanced: unbalanced_nodes(numbered).map(node_at),
+    pieces: if lowest.size > 1 { lowest.map(node_at) } else { [] },
+  }
 }
 
 fn trail_of<Edge: Copy, Node>(

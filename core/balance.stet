@@ -22,3 +22,13 @@ pub fn subtract_trip(graph: Graph, edit surplus: List<Int>, start: Size, end: Si
     }
   }
 }
+
+// Returns the nodes of odd degree, or with unequal incoming and outgoing edges if directed.
+pub fn unbalanced_nodes(graph: Graph) -> List<Size> {
+  var nodes = List<Size>()
+  for node, surplus in surpluses(graph) {
+    if surplus != 0 { nodes.push(node) }
+  }
+
+  nodes
+}

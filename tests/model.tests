@@ -76,3 +76,32 @@ fn next_strokes(edges: [Pair], kind: Kind, drawn: Int) -> List<(Int, Int, Int)> 
 
   strokes
 }
+
+pub fn unbalanced(edges: [Pair], kind: Kind) -> List<Int> {
+  nodes(edges).filter(node => {
+    outgoing = edges.count(edge => edge.0 == node)
+    incoming = edges.count(edge => edge.1 == node)
+    if kind is :directed { outgoing != incoming } else { (outgoing + incoming) % 2 == 1 }
+  })
+}
+
+// The lowest node of each piece, if there are several.
+pub fn pieces(edges: [Pair]) -> List<Int> {
+  lowest = nodes(edges).filter(node => connected_to(edges, node).all(other => node <= other))
+  if lowest.size > 1 { lowest } else { [] }
+}
+
+fn connected_to(edges: [Pair], node: Int) -> Set<Int> {
+  var reached = Set.of([node])
+  for _ in 0..edges.size {
+    for (first, second) in edges {
+      if reached.has(first) or reached.has(second) { reached.extend([first, second]) }
+    }
+  }
+
+  reached
+}
+
+fn nodes(edges: [Pair]) -> List<Int> {
+  Set.of(edges.map(edge => edge.0) + edges.map(edge => edge.1)).keys().sorted()
+}

@@ -23,11 +23,18 @@ fn expect_same_as_search(edges: [Pair], kind: Kind) {
   expect found.trails.size == model.fewest_trails(edges, kind)
   expect found.is_circuit() == model.has_circuit(edges, kind)
   expect found.trails.map(trail => (trail.is_closed, trail.start)).is_sorted()
+  expect found.unbalanced == model.unbalanced(edges, kind)
+  expect found.pieces == model.pieces(edges)
+
+  // The report says something exactly when it has a missing circuit to explain.
+  is_silent = found.unbalanced.is_empty() and found.pieces.is_empty()
+  expect is_silent == (found.is_circuit() or edges.is_empty())
 }
 
 test "no edges need no trails" {
   found = euler.cover_numbered(List<Pair>(), each(Kind.all), each(0, 3), edge => edge)
   expect found.trails.is_empty() and not found.is_circuit()
+  expect found.unbalanced.is_empty() and found.pieces.is_empty()
 }
 
 test "a loop is a circuit" {
@@ -49,6 +56,21 @@ test "a cycle that the first walk misses is spliced in" {
 
 test "open trails come before closed ones" {
   expect indexes(cover([(0, 1), (1, 0), (5, 6)], each(Kind.all))) == [[2], [0, 1]]
+}
+
+test "every bank and island of Königsberg has an odd number of bridges" {
+  found = cover([(0, 1), (0, 1), (0, 2), (0, 2), (0, 3), (1, 3), (2, 3)], :undirected)
+  expect found.trails.size == 2 and found.unbalanced == [0, 1, 2, 3] and found.pieces.is_empty()
+}
+
+test "edges that only point at one node are still one piece" {
+  found = cover([(0, 2), (1, 2)], :directed)
+  expect found.unbalanced == [0, 1, 2] and found.pieces.is_empty()
+}
+
+test "each piece is named, whether or not it's balanced, and a node with no edges isn't" {
+  found = cover([(6, 5), (3, 3), (2, 1), (1, 2)], each(Kind.all))
+  expect found.unbalanced == [5, 6] and found.pieces == [1, 3, 5]
 }
 
 test "a node that's out of range is refused" {
