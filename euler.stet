@@ -6,6 +6,7 @@ pub module
 import ./core/balance { unbalanced_nodes }
 import ./core/graph { Graph, Link, Move, edge_of, is_forward }
 import ./core/hierholzer { Route, fewest_routes }
+import ./core/numbering { number_nodes }
 import ./core/pieces { lowest_nodes }
 
 // Whether the edges are :directed, from their first end to their second, or :undirected.
@@ -36,6 +37,21 @@ pub data Cover<Edge, Node> {
 // Whether the cover is one closed trail. That's false if there are no edges.
 pub fn Cover.is_circuit(self) -> Bool { @trails.size == 1 and @trails[0].is_closed }
 
+// Covers edges whose nodes are of any type. `ends` gives an edge's two ends, and is called once for
+// each edge. `is_before` is a strict order, as for a sort, and two nodes are the same if neither is
+// before the other. It panics if a node is before itself. This sorts the ends, and the rest of its
+// work is linear.
+pub fn cover<Edge: Copy, Node: Copy>(
+  edges: [Edge],
+  kind: Kind,
+  ends: fn(Edge) -> (Node, Node),
+  is_before: fn(Node, Node) -> Bool,
+) -> Cover<Edge, Node> {
+  numbering = number_nodes(edges, ends, is_before)
+  numbered = Graph { kind, node_count: numbering.nodes.size, links: numbering.links }
+  cover_graph(edges, numbering.nodes, numbered)
+}
+
 // The edge at this index has an end that isn't in 0..node_count.
 pub data UnknownNode { index: Size, node: Int }
 
@@ -61,32 +77,32 @@ pub fn cover_numbered<Edge: Copy>(
     links.push(Link { from, to })
   }
 
-  cover_graph(edges, Graph { kind, node_count, links }, node => Int(node))
+  nodes = List<Int>.filled_by(node_count, node => node)
+  cover_graph(edges, nodes, Graph { kind, node_count, links })
 }
 
-// Covers a graph, and gives the answer in terms of the caller's own edges and nodes.
-fn cover_graph<Edge: Copy, Node: Owned>(
+// Covers a graph, and gives the answer in terms of the edges and nodes that its numbers stand for.
+fn cover_graph<Edge: Copy, Node: Copy>(
   edges: [Edge],
+  nodes: [Node],
   numbered: Graph,
-  node_at: fn(Size) -> Node,
 ) -> Cover<Edge, Node> {
-  routes = fewest_routes(numbered)
   lowest = lowest_nodes(numbered)
   Cover {
-    trails: routes.map(route => trail_of(edges, route, node_at)),
-    unbalanced: unbalanced_nodes(numbered).map(node_at),
-    pieces: if lowest.size > 1 { lowest.map(node_at) } else { [] },
+    trails: fewest_routes(numbered).map(route => trail_of(edges, nodes, route)),
+    unbalanced: unbalanced_nodes(numbered).map(node => nodes[node]),
+    pieces: if lowest.size > 1 { lowest.map(node => nodes[node]) } else { [] },
   }
 }
 
-fn trail_of<Edge: Copy, Node>(
+fn trail_of<Edge: Copy, Node: Copy>(
   edges: [Edge],
+  nodes: [Node],
   route: Route,
-  node_at: fn(Size) -> Node,
 ) -> Trail<Edge, Node> {
   Trail {
-    start: node_at(route.start),
-    end: node_at(route.end),
+    start: nodes[route.start],
+    end: nodes[route.end],
     is_closed: route.start == route.end,
     steps: route.moves.map(move => step_of(edges, move)),
   }
