@@ -87,9 +87,12 @@ fn cover_graph<Edge: Copy, Node: Copy>(
   nodes: [Node],
   numbered: Graph,
 ) -> Cover<Edge, Node> {
-  lowest = lowest_nodes(numbered)
+  routes = fewest_routes(numbered)
+
+  // One trail can only cover one piece, and the search is over a third of the work.
+  lowest: List<Size> = if routes.size > 1 { lowest_nodes(numbered) } else { [] }
   Cover {
-    trails: fewest_routes(numbered).map(route => trail_of(edges, nodes, route)),
+    trails: routes.map(route => trail_of(edges, nodes, route)),
     unbalanced: unbalanced_nodes(numbered).map(node => nodes[node]),
     pieces: if lowest.size > 1 { lowest.map(node => nodes[node]) } else { [] },
   }
