@@ -18,3 +18,16 @@ pub spec fn head(graph: Graph, move: Int) -> Int {
   if not 0 <= move < 2 * graph.links.size { return -1 }
   if move % 2 == 0 { graph.links[move / 2].to } else { graph.links[move / 2].from }
 }
+
+// Whether a node has odd degree, or unequal incoming and outgoing edges if directed.
+pub spec fn is_unbalanced(graph: Graph, node: Int) -> Bool {
+  outgoing = graph.links.count(link => link.from == node)
+  incoming = graph.links.count(link => link.to == node)
+  if graph.kind is :directed { outgoing != incoming } else { (outgoing + incoming) % 2 == 1 }
+}
+
+pub spec fn is_rising(nodes: [Size]) -> Bool {
+  every later in 0..nodes.size {
+    every earlier in 0..later { nodes[earlier] < nodes[later] }
+  }
+}
