@@ -4,8 +4,8 @@
 pub module
 
 import ./core/balance { unbalanced_nodes }
-import ./core/graph { Graph, Link, Move, edge_of, is_forward }
-import ./core/hierholzer { Route, fewest_routes }
+import ./core/graph { Graph, Link, Move, Route, edge_of, is_forward }
+import ./core/hierholzer { fewest_routes }
 import ./core/numbering { number_nodes }
 import ./core/pieces { lowest_nodes }
 

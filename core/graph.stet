@@ -31,3 +31,6 @@ pub fn Graph.target(self, move: Move) -> Size {
   link = @links[edge_of(move)]
   if is_forward(move) { link.to } else { link.from }
 }
+
+// A trail through a numbered graph.
+pub data Route { start: Size, end: Size, moves: List<Move> }

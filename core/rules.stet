@@ -1,6 +1,6 @@
 // What the words of SPEC.md mean. The claims are written in these terms, which are never compiled
 // and call none of the code.
-import ./graph { Graph, Kind }
+import ./graph { Graph, Kind, Route }
 
 // Whether a number is a move that this kind of graph allows. A directed one has no backward moves.
 pub spec fn is_move(graph: Graph, kind: Kind, move: Int) -> Bool {
@@ -30,4 +30,30 @@ pub spec fn is_rising(nodes: [Size]) -> Bool {
   every later in 0..nodes.size {
     every earlier in 0..later { nodes[earlier] < nodes[later] }
   }
+}
+
+// Whether some moves lead from start to end, each beginning where the one before it ended.
+pub spec fn leads(graph: Graph, kind: Kind, start: Int, moves: [Size], end: Int) -> Bool {
+  if moves.size == 0 { return start == end }
+  tail(graph, moves[0]) == start
+    and head(graph, moves[moves.size - 1]) == end
+    and (every move in moves { is_move(graph, kind, move) })
+    and every at in 1..moves.size { head(graph, moves[at - 1]) == tail(graph, moves[at]) }
+}
+
+pub spec fn is_trail(graph: Graph, route: Route) -> Bool {
+  route.moves.size > 0 and leads(graph, graph.kind, route.start, route.moves, route.end)
+}
+
+// How many times an edge is travelled, in either direction.
+pub spec fn times(moves: [Size], edge: Int) -> Int { moves.count(move => move / 2 == edge) }
+
+pub spec fn total_times(routes: [Route], edge: Int) -> Int {
+  routes.sum(route => times(route.moves, edge))
+}
+
+// Whether some routes are all trails, and together travel every edge exactly once.
+pub spec fn is_cover(graph: Graph, routes: [Route]) -> Bool {
+  (every route in routes { is_trail(graph, route) })
+    and every edge in 0..graph.links.size { total_times(routes, edge) == 1 }
 }
