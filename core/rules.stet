@@ -57,3 +57,33 @@ pub spec fn is_cover(graph: Graph, routes: [Route]) -> Bool {
   (every route in routes { is_trail(graph, route) })
     and every edge in 0..graph.links.size { total_times(routes, edge) == 1 }
 }
+
+pub spec data Path { moves: List<Size> }
+
+// Whether edges lead from one node to another, if their directions are ignored.
+pub spec fn is_linked(graph: Graph, from: Int, to: Int) -> Bool {
+  opaque
+
+  any path: Path { leads(graph, :undirected, from, path.moves, to) }
+}
+
+// Whether all the edges can be reached from one node, if their directions are ignored.
+pub spec fn is_connected(graph: Graph) -> Bool {
+  graph.links.size == 0 or any hub in 0..graph.node_count {
+    every link in graph.links { is_linked(graph, hub, link.from) }
+  }
+}
+
+// Whether a list has the lowest node of each piece of the edges, in order, and nothing else.
+pub spec fn names_each_piece(graph: Graph, nodes: [Size]) -> Bool {
+  is_rising(nodes)
+    and (every node in nodes { is_lowest_of_piece(graph, node) })
+    and every link in graph.links {
+      any node in nodes { is_linked(graph, node, link.from) }
+    }
+}
+
+pub spec fn is_lowest_of_piece(graph: Graph, node: Int) -> Bool {
+  (any link in graph.links { link.from == node or link.to == node })
+    and every lower in 0..node { not is_linked(graph, lower, node) }
+}
