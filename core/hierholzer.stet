@@ -1,35 +1,57 @@
 // Hierholzer's algorithm, extended to graphs that need more than one trail.
+import /lemmas/fewest { needs_trails, total_imbalance }
+import /lemmas/paths { is_sealed }
+import /lemmas/progress { covers_used, has_no_detour }
 import /lemmas/flow { is_rest_balanced, unused_surplus }
-import ./balance { reduced, subtract_trip, surpluses, trip }
+import ./balance { reduced, subtract_trip, surplus_of, surpluses, trip }
 import ./graph { Graph, Move, Route }
-import ./rules { head, is_cover, is_trail, leads, tail, times, total_times }
+import ./rules { head, is_cover, is_trail, leads, no_cover_has_fewer, tail, times, total_times }
 import ./unused { Unused, is_stuck }
 
 // Covers a graph with the fewest routes. The open ones come first, and then the closed ones.
 pub fn fewest_routes(graph: Graph) -> List<Route> {
   claim is_cover(graph, result)
+  claim no_cover_has_fewer(graph, result.size)
 
   var unused = Unused.new(graph, graph.kind)
 
   // Every open route has to be laid down before any is extended, since a detour is only sure to
   // come back once all the nodes are balanced.
   var routes = open_routes(graph, edit unused)
-  for edit route in routes {
+  for _at, edit route in routes {
+    invariant every done in routes[.._at] { has_no_detour(graph, unused.is_used, done.moves) }
     invariant covers_used(graph, unused.is_used, routes) and is_rest_balanced(graph, unused.is_used)
 
     add_detours(graph, edit unused, edit route)
   }
+
+  proof progress.finished_routes_are_sealed(graph, unused.is_used, routes)
+  proof fewest.imbalance_needs_trails(graph, unused.is_used, routes.size)
 
   // Any edge that's left is in a piece with no unbalanced node, which one circuit covers.
   for node in 0..graph.node_count {
     invariant covers_used(graph, unused.is_used, routes) and is_rest_balanced(graph, unused.is_used)
     invariant every passed in 0..node { is_stuck(graph, graph.kind, unused.is_used, passed) }
+    invariant every done in routes { has_no_detour(graph, unused.is_used, done.moves) }
+    invariant needs_trails(graph, unused.is_used, routes.size)
 
+    spec was_used = unused.is_used
+    proof progress.finished_routes_are_sealed(graph, was_used, routes)
     var route = Route { start: node, end: node, moves: [] }
     add_detours(graph, edit unused, edit route)
-    if not route.moves.is_empty() { routes.push(route) }
+    if route.moves.is_empty() {
+      prove unused.is_used == was_used
+      continue
+    }
+
+    spec edge = route.moves[0] / 2
+    prove times(route.moves, edge) > 0
+    routes.push(route)
+    proof progress.finished_routes_are_sealed(graph, unused.is_used, routes)
+    proof fewest.new_piece_needs_a_trail(graph, was_used, unused.is_used, edge, routes.size - 1)
   }
 
+  proof fewest.needed_trails_are_fewest(graph, unused.is_used, routes.size)
   prove every edge, link in graph.links {
     is_stuck(graph, graph.kind, unused.is_used, link.from) and unused.is_used[edge]
   }
@@ -41,17 +63,21 @@ pub fn fewest_routes(graph: Graph) -> List<Route> {
 fn open_routes(graph: Graph, edit unused: Unused) -> List<Route> {
   proved require is_for(unused, graph), every is_used in unused.is_used { not is_used }
   claim covers_used(graph, unused.is_used, result) and is_rest_balanced(graph, unused.is_used)
+  claim 2 * result.size == total_imbalance(graph)
 
   var surplus = surpluses(graph), routes = List<Route>()
   prove every node, each in surplus { each == unused_surplus(graph, unused.is_used, node) } by {
     flow.untouched_node_keeps_surplus(graph, unused.is_used, node)
   }
 
+  prove surplus == range_list(0, graph.node_count).map(node => surplus_of(graph, node))
   for start in 0..graph.node_count {
     invariant covers_used(graph, unused.is_used, routes)
     invariant is_tally(graph, unused.is_used, surplus, start)
+    invariant 2 * routes.size + surplus.sum(each => each.abs()) == total_imbalance(graph)
 
     while surplus[start] > 0 {
+      invariant 2 * routes.size + surplus.sum(each => each.abs()) == total_imbalance(graph)
       invariant covers_used(graph, unused.is_used, routes)
       invariant is_tally(graph, unused.is_used, surplus, start)
 
@@ -59,7 +85,11 @@ fn open_routes(graph: Graph, edit unused: Unused) -> List<Route> {
       end = walk(graph, edit unused, start, edit moves)
       proof flow.stuck_node_has_no_surplus(graph, unused.is_used, end)
       prove start != end and leads(graph, graph.kind, start, moves, end)
+      spec before = surplus
       subtract_trip(graph, edit surplus, start, end)
+      prove before[start].abs() == surplus[start].abs() + 1
+        and before[end].abs() == surplus[end].abs() + 1
+      prove surplus == before.with_item_at(start, surplus[start]).with_item_at(end, surplus[end])
       routes.push(Route { start, end, moves })
     }
   }
@@ -79,6 +109,7 @@ fn add_detours(graph: Graph, edit unused: Unused, edit route: Route) {
   claim gains_what_was_used(old route.moves, route.moves, old unused.is_used, unused.is_used)
   claim is_rest_balanced(graph, unused.is_used)
   claim is_stuck(graph, graph.kind, unused.is_used, route.start)
+  claim has_no_detour(graph, unused.is_used, route.moves)
 
   var finished = List<Move>(), node = route.end
   loop {
@@ -92,6 +123,9 @@ fn add_detours(graph: Graph, edit unused: Unused, edit route: Route) {
       unused.is_used,
     )
     invariant is_rest_balanced(graph, unused.is_used)
+    invariant every move in finished {
+      is_stuck(graph, graph.kind, unused.is_used, head(graph, move))
+    }
 
     _end = walk(graph, edit unused, node, edit route.moves)
     proof flow.stuck_node_has_no_surplus(graph, unused.is_used, _end)
@@ -102,6 +136,10 @@ fn add_detours(graph: Graph, edit unused: Unused, edit route: Route) {
   }
 
   finished.reverse()
+  prove every at, move in finished {
+    tail(graph, move) == if at == 0 { node } else { head(graph, finished[at - 1]) }
+  }
+
   route.moves = finished
 }
 
@@ -144,12 +182,6 @@ fn walk(graph: Graph, edit unused: Unused, start: Size, edit moves: List<Move>) 
 
 spec fn is_for(unused: Unused, graph: Graph) -> Bool {
   unused.graph == graph and unused.kind == graph.kind
-}
-
-// Whether some routes are all trails, and together travel just the used edges, once each.
-spec fn covers_used(graph: Graph, is_used: [Bool], routes: [Route]) -> Bool {
-  (every route in routes { is_trail(graph, route) })
-    and every edge, used in is_used { total_times(routes, edge) == Int(used) }
 }
 
 // Whether `surplus` is right for the unused edges, and no node before `done` has any to spare.

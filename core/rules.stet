@@ -87,3 +87,9 @@ pub spec fn is_lowest_of_piece(graph: Graph, node: Int) -> Bool {
   (any link in graph.links { link.from == node or link.to == node })
     and every lower in 0..node { not is_linked(graph, lower, node) }
 }
+
+pub spec fn no_cover_has_fewer(graph: Graph, count: Int) -> Bool {
+  every other: List<Route> {
+    if is_cover(graph, other) { other.size >= count }
+  }
+}

@@ -74,3 +74,16 @@ pub proof fn no_surplus_means_no_deficit(surplus: [Int]) {
   require surplus.sum() == 0, every each in surplus { each <= 0 }
   claim every each in surplus { each == 0 }
 }
+
+pub proof fn balanced_stuck_node_has_no_entry(graph: Graph, is_used: [Bool], node: Int) {
+  require is_stuck(graph, graph.kind, is_used, node), unused_surplus(graph, is_used, node) == 0
+  claim is_stuck(graph, :undirected, is_used, node)
+
+  if graph.kind is :directed {
+    flows = range_list(0, graph.links.size).map(edge => unused_outflow(graph, is_used, edge, node))
+    no_surplus_means_no_deficit(flows)
+    prove every edge in 0..graph.links.size {
+      flows[edge] == 0 and unused_outflow(graph, is_used, edge, node) == 0
+    }
+  }
+}
