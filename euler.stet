@@ -3,11 +3,9 @@
 
 pub module
 
-import ./core/balance { unbalanced_nodes }
 import ./core/graph { Graph, Link, Move, Route, edge_of, is_forward }
-import ./core/hierholzer { fewest_routes }
 import ./core/numbering { number_nodes }
-import ./core/pieces { lowest_nodes }
+import ./core/solution { solve }
 
 // Whether the edges are :directed, from their first end to their second, or :undirected.
 pub type Kind = graph.Kind
@@ -87,14 +85,11 @@ fn cover_graph<Edge: Copy, Node: Copy>(
   nodes: [Node],
   numbered: Graph,
 ) -> Cover<Edge, Node> {
-  routes = fewest_routes(numbered)
-
-  // One trail can only cover one piece, and the search is over a third of the work.
-  lowest: List<Size> = if routes.size > 1 { lowest_nodes(numbered) } else { [] }
+  found = solve(numbered)
   Cover {
-    trails: routes.map(route => trail_of(edges, nodes, route)),
-    unbalanced: unbalanced_nodes(numbered).map(node => nodes[node]),
-    pieces: if lowest.size > 1 { lowest.map(node => nodes[node]) } else { [] },
+    trails: found.routes.map(route => trail_of(edges, nodes, route)),
+    unbalanced: found.unbalanced.map(node => nodes[node]),
+    pieces: found.pieces.map(node => nodes[node]),
   }
 }
 

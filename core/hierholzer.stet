@@ -5,13 +5,17 @@ import /lemmas/progress { covers_used, has_no_detour }
 import /lemmas/flow { is_rest_balanced, unused_surplus }
 import ./balance { reduced, subtract_trip, surplus_of, surpluses, trip }
 import ./graph { Graph, Move, Route }
-import ./rules { head, is_cover, is_trail, leads, no_cover_has_fewer, tail, times, total_times }
+import ./rules {
+  head, is_balanced, is_connected, is_cover, is_trail, leads, no_cover_has_fewer, tail, times,
+  total_times,
+}
 import ./unused { Unused, is_stuck }
 
 // Covers a graph with the fewest routes. The open ones come first, and then the closed ones.
 pub fn fewest_routes(graph: Graph) -> List<Route> {
   claim is_cover(graph, result)
   claim no_cover_has_fewer(graph, result.size)
+  claim if is_balanced(graph) and is_connected(graph) { result.size <= 1 }
 
   var unused = Unused.new(graph, graph.kind)
 
@@ -26,6 +30,7 @@ pub fn fewest_routes(graph: Graph) -> List<Route> {
   }
 
   proof progress.finished_routes_are_sealed(graph, unused.is_used, routes)
+  proof fewest.balanced_graph_has_no_imbalance(graph)
   proof fewest.imbalance_needs_trails(graph, unused.is_used, routes.size)
 
   // Any edge that's left is in a piece with no unbalanced node, which one circuit covers.
@@ -34,6 +39,8 @@ pub fn fewest_routes(graph: Graph) -> List<Route> {
     invariant every passed in 0..node { is_stuck(graph, graph.kind, unused.is_used, passed) }
     invariant every done in routes { has_no_detour(graph, unused.is_used, done.moves) }
     invariant needs_trails(graph, unused.is_used, routes.size)
+    invariant if is_balanced(graph) and is_connected(graph) { routes.size <= 1 }
+    invariant if is_balanced(graph) and routes.size > 0 { unused.is_used.has(true) }
 
     spec was_used = unused.is_used
     proof progress.finished_routes_are_sealed(graph, was_used, routes)
@@ -46,6 +53,8 @@ pub fn fewest_routes(graph: Graph) -> List<Route> {
 
     spec edge = route.moves[0] / 2
     prove times(route.moves, edge) > 0
+    prove unused.is_used[edge] and not was_used[edge]
+    proof paths.seal_disconnects(graph, was_used)
     routes.push(route)
     proof progress.finished_routes_are_sealed(graph, unused.is_used, routes)
     proof fewest.new_piece_needs_a_trail(graph, was_used, unused.is_used, edge, routes.size - 1)

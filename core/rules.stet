@@ -93,3 +93,15 @@ pub spec fn no_cover_has_fewer(graph: Graph, count: Int) -> Bool {
     if is_cover(graph, other) { other.size >= count }
   }
 }
+
+pub spec fn is_circuit(routes: [Route]) -> Bool {
+  routes.size == 1 and routes[0].start == routes[0].end
+}
+
+pub spec fn has_circuit(graph: Graph) -> Bool {
+  any routes: List<Route> { is_cover(graph, routes) and is_circuit(routes) }
+}
+
+pub spec fn is_balanced(graph: Graph) -> Bool {
+  every node in 0..graph.node_count { not is_unbalanced(graph, node) }
+}

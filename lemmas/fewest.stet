@@ -3,7 +3,9 @@
 // can't leave its piece.
 import /core/balance { surplus_of, trip }
 import /core/graph { Graph, Route }
-import /core/rules { is_cover, is_trail, no_cover_has_fewer, times, total_times }
+import /core/rules {
+  is_balanced, is_cover, is_trail, is_unbalanced, no_cover_has_fewer, times, total_times,
+}
 import ./ends
 import ./flow { is_rest_balanced }
 import ./paths { is_sealed, is_spent, only_grew }
@@ -152,4 +154,14 @@ proof fn route_has_two_ends(graph: Graph, is_used: [Bool], route: Route, node_co
     } else {
       0
     }
+}
+
+pub proof fn balanced_graph_has_no_imbalance(graph: Graph) {
+  claim if is_balanced(graph) { total_imbalance(graph) == 0 }
+
+  prove every node in 0..graph.node_count {
+    is_unbalanced(graph, node) == (surplus_of(graph, node) != 0)
+  } by {
+    balance.surplus_shows_imbalance(graph, node)
+  }
 }
