@@ -5,6 +5,8 @@ import ./rules { is_rising, is_unbalanced }
 // Returns each node's outgoing edges less its incoming ones. In an undirected graph only parity
 // matters, so it's 1 for a node of odd degree, and otherwise 0.
 pub fn surpluses(graph: Graph) -> List<Int> {
+  claim terminates
+  claim never panics
   claim result.size == graph.node_count
   claim every node, surplus in result { surplus == surplus_of(graph, node) }
   claim graph.kind is :undirected or result.sum() == 0
@@ -16,6 +18,7 @@ pub fn surpluses(graph: Graph) -> List<Int> {
       so_far == reduced(graph.kind, graph.links[..edge].sum(each => outflow(each, node)))
     }
 
+    invariant every so_far in surplus { so_far.abs() <= edge }
     invariant graph.kind is :undirected or surplus.sum() == 0
 
     subtract_trip(graph, edit surplus, link.to, link.from)
@@ -49,6 +52,8 @@ pub fn subtract_trip(graph: Graph, edit surplus: List<Int>, start: Size, end: Si
 
 // Returns the nodes of odd degree, or with unequal incoming and outgoing edges if directed.
 pub fn unbalanced_nodes(graph: Graph) -> List<Size> {
+  claim terminates
+  claim never panics
   claim is_rising(result) and every node in result { node < graph.node_count }
   claim every node in 0..graph.node_count { result.has(node) == is_unbalanced(graph, node) }
 

@@ -9,10 +9,12 @@ import ./rules {
   head, is_balanced, is_connected, is_cover, is_trail, leads, no_cover_has_fewer, tail, times,
   total_times,
 }
-import ./unused { Unused, is_stuck }
+import ./unused { Unused, is_stuck, unused_count }
 
 // Covers a graph with the fewest routes. The open ones come first, and then the closed ones.
 pub fn fewest_routes(graph: Graph) -> List<Route> {
+  claim terminates
+  claim never panics
   claim is_cover(graph, result)
   claim no_cover_has_fewer(graph, result.size)
   claim if is_balanced(graph) and is_connected(graph) { result.size <= 1 }
@@ -71,6 +73,8 @@ pub fn fewest_routes(graph: Graph) -> List<Route> {
 // Walks from each node that has a surplus, until the unused edges are balanced at every node.
 fn open_routes(graph: Graph, edit unused: Unused) -> List<Route> {
   proved require is_for(unused, graph), every is_used in unused.is_used { not is_used }
+  claim terminates
+  claim never panics
   claim covers_used(graph, unused.is_used, result) and is_rest_balanced(graph, unused.is_used)
   claim 2 * result.size == total_imbalance(graph)
 
@@ -86,6 +90,7 @@ fn open_routes(graph: Graph, edit unused: Unused) -> List<Route> {
     invariant 2 * routes.size + surplus.sum(each => each.abs()) == total_imbalance(graph)
 
     while surplus[start] > 0 {
+      decreases surplus[start]
       invariant 2 * routes.size + surplus.sum(each => each.abs()) == total_imbalance(graph)
       invariant covers_used(graph, unused.is_used, routes)
       invariant is_tally(graph, unused.is_used, surplus, start)
@@ -112,6 +117,9 @@ fn open_routes(graph: Graph, edit unused: Unused) -> List<Route> {
 fn add_detours(graph: Graph, edit unused: Unused, edit route: Route) {
   proved require is_for(unused, graph), is_rest_balanced(graph, unused.is_used)
   proved require leads(graph, graph.kind, route.start, route.moves, route.end)
+  proved require route.end < graph.node_count
+  claim terminates
+  claim never panics
   claim route.start == old route.start and route.end == old route.end
   claim leads(graph, graph.kind, route.start, route.moves, route.end)
   claim route.moves.size >= old route.moves.size
@@ -122,6 +130,8 @@ fn add_detours(graph: Graph, edit unused: Unused, edit route: Route) {
 
   var finished = List<Move>(), node = route.end
   loop {
+    decreases unused_count(unused.is_used) + route.moves.size
+    invariant node < graph.node_count
     invariant leads(graph, graph.kind, route.start, route.moves, node)
     invariant leads(graph, graph.kind, node, finished.reversed(), route.end)
     invariant route.moves.size + finished.size >= old route.moves.size
@@ -154,8 +164,12 @@ fn add_detours(graph: Graph, edit unused: Unused, edit route: Route) {
 
 // Follows unused edges from start, and adds them to moves. Returns the node where it gets stuck.
 fn walk(graph: Graph, edit unused: Unused, start: Size, edit moves: List<Move>) -> Size {
-  proved require is_for(unused, graph)
-  claim start < graph.node_count and result < graph.node_count
+  proved require is_for(unused, graph), start < graph.node_count
+  claim terminates
+  claim never panics
+  claim result < graph.node_count
+  claim unused_count(unused.is_used) + moves.size
+    == unused_count(old unused.is_used) + old moves.size
   claim is_stuck(graph, graph.kind, unused.is_used, result)
   claim extends(graph, old moves, moves, start, result)
   claim gains_what_was_used(old moves, moves, old unused.is_used, unused.is_used)
@@ -163,7 +177,10 @@ fn walk(graph: Graph, edit unused: Unused, start: Size, edit moves: List<Move>) 
 
   var node = start
   while unused.leave(node) is some(move) {
-    invariant node == start or start < graph.node_count
+    decreases unused_count(unused.is_used)
+    invariant node < graph.node_count
+    invariant unused_count(unused.is_used) + moves.size
+      == unused_count(old unused.is_used) + old moves.size
     invariant extends(graph, old moves, moves, start, node)
     invariant gains_what_was_used(old moves, moves, old unused.is_used, unused.is_used)
     invariant shifts_surplus(graph, old unused.is_used, unused.is_used, start, node)

@@ -2,10 +2,12 @@
 import /lemmas/paths { is_sealed, is_spent, only_grew }
 import ./graph { Graph }
 import ./rules { is_connected, is_linked, is_lowest_of_piece, is_rising, names_each_piece }
-import ./unused { Unused }
+import ./unused { Unused, unused_count }
 
 // Returns the lowest node of each piece, in order. A node with no edges isn't in any piece.
 pub fn lowest_nodes(graph: Graph) -> List<Size> {
+  claim terminates
+  claim never panics
   claim names_each_piece(graph, result)
   claim (result.size <= 1) == is_connected(graph)
 
@@ -44,6 +46,9 @@ pub fn lowest_nodes(graph: Graph) -> List<Size> {
 // Uses up every edge that can be reached from start, and returns whether there were any.
 fn use_up_piece(graph: Graph, edit unused: Unused, start: Size) -> Bool {
   proved require unused.graph == graph, unused.kind is :undirected, is_sealed(graph, unused.is_used)
+  proved require start < graph.node_count
+  claim terminates
+  claim never panics
   claim is_sealed(graph, unused.is_used) and is_spent(graph, unused.is_used, start)
   claim result == not is_spent(graph, old unused.is_used, start)
   claim result or unused.is_used == old unused.is_used
@@ -54,13 +59,17 @@ fn use_up_piece(graph: Graph, edit unused: Unused, start: Size) -> Bool {
   proof paths.link_extends(graph, start, first)
   var waiting: List<Size> = [start, graph.target(first)]
   while waiting.pop() is some(node) {
+    decreases unused_count(unused.is_used) + waiting.size
     invariant grew_from(graph, old unused.is_used, unused.is_used, start)
-    invariant every each in waiting { is_linked(graph, start, each) }
+    invariant every each in waiting { each < graph.node_count and is_linked(graph, start, each) }
     invariant is_frontier(graph, unused.is_used, start, waiting)
 
+    spec work_left = unused_count(unused.is_used) + waiting.size
     while unused.leave(node) is some(move) {
+      decreases unused_count(unused.is_used)
+      invariant unused_count(unused.is_used) + waiting.size == work_left
       invariant grew_from(graph, old unused.is_used, unused.is_used, start)
-      invariant every each in waiting { is_linked(graph, start, each) }
+      invariant every each in waiting { each < graph.node_count and is_linked(graph, start, each) }
       invariant is_frontier(graph, unused.is_used, start, waiting + [node])
 
       proof paths.link_extends(graph, start, move)

@@ -9,6 +9,9 @@ import ./rules
 pub data Solution { routes: List<Route>, unbalanced: List<Size>, pieces: List<Size> }
 
 pub fn solve(graph: Graph) -> Solution {
+  claim terminates
+  claim never panics
+
   // Every edge is travelled once, in a direction that it allows, and no trail jumps.
   claim rules.is_cover(graph, result.routes)
 

@@ -24,6 +24,8 @@ pub type Unused {
 
 // Starts with all of a graph's edges, which are travelled as `kind` allows.
 pub fn Unused.new(graph: Graph, kind: Kind) -> Unused {
+  claim terminates
+  claim never panics
   claim result.graph == graph and result.kind == kind
   claim every is_used in result.is_used { not is_used }
 
@@ -48,6 +50,9 @@ pub fn Unused.new(graph: Graph, kind: Kind) -> Unused {
 
 // Uses up the earliest edge by which a node can be left, or returns none if there isn't one.
 pub fn Unused.leave(edit self, node: Size) -> Move? {
+  proved require node < @graph.node_count
+  claim terminates
+  claim never panics
   claim if result is some(move) {
     is_move(@graph, @kind, move)
       and tail(@graph, move) == node
@@ -58,6 +63,8 @@ pub fn Unused.leave(edit self, node: Size) -> Move? {
   }
 
   while @first[node] < @next.size {
+    decreases @next.size - @first[node]
+
     move = @first[node]
     @first[node] = @next[move]
     if not @is_used[edge_of(move)] {
@@ -72,6 +79,8 @@ pub fn Unused.leave(edit self, node: Size) -> Move? {
 
   none
 }
+
+pub spec fn unused_count(is_used: [Bool]) -> Int { is_used.count(used => not used) }
 
 // Whether no unused edge leaves a node.
 pub spec fn is_stuck(graph: Graph, kind: Kind, is_used: [Bool], node: Int) -> Bool {
