@@ -5,7 +5,7 @@ pub module
 
 import ./core/graph { Graph, Link, Move, Route, edge_of, is_forward }
 import ./core/numbering { number_nodes }
-import ./core/solution { solve }
+import ./core/solution { Solution, solve }
 
 // Whether the edges are :directed, from their first end to their second, or :undirected.
 pub type Kind = graph.Kind
@@ -67,6 +67,23 @@ pub fn cover_numbered<Edge: Copy>(
   node_count: Size,
   ends: fn(Edge) -> (Int, Int),
 ) -> Cover<Edge, Int> fails UnknownNode {
+  links = checked_links(edges, node_count, ends)
+  nodes = List<Int>.filled_by(node_count, node => node)
+  cover_graph(edges, nodes, Graph { kind, node_count, links })
+}
+
+fn checked_links<Edge>(edges: [Edge], node_count: Size, ends: fn(Edge) -> (Int, Int)) -> List<Link>
+    fails UnknownNode {
+  claim succeeds == every edge in edges {
+    0 <= ends(edge).0 < node_count and 0 <= ends(edge).1 < node_count
+  }
+
+  claim if succeeds {
+    result.size == edges.size and every index, link in result {
+      link.from == ends(edges[index]).0 and link.to == ends(edges[index]).1
+    }
+  }
+
   var links = List<Link>()
   for index, edge in edges {
     (from, to) = ends(edge)
@@ -75,8 +92,7 @@ pub fn cover_numbered<Edge: Copy>(
     links.push(Link { from, to })
   }
 
-  nodes = List<Int>.filled_by(node_count, node => node)
-  cover_graph(edges, nodes, Graph { kind, node_count, links })
+  links
 }
 
 // Covers a graph, and gives the answer in terms of the edges and nodes that its numbers stand for.
@@ -85,6 +101,8 @@ fn cover_graph<Edge: Copy, Node: Copy>(
   nodes: [Node],
   numbered: Graph,
 ) -> Cover<Edge, Node> {
+  claim shows_solution(edges, nodes, solve(numbered), result)
+
   found = solve(numbered)
   Cover {
     trails: found.routes.map(route => trail_of(edges, nodes, route)),
@@ -98,6 +116,8 @@ fn trail_of<Edge: Copy, Node: Copy>(
   nodes: [Node],
   route: Route,
 ) -> Trail<Edge, Node> {
+  claim shows_route(edges, nodes, route, result)
+
   Trail {
     start: nodes[route.start],
     end: nodes[route.end],
@@ -109,4 +129,43 @@ fn trail_of<Edge: Copy, Node: Copy>(
 fn step_of<Edge: Copy>(edges: [Edge], move: Move) -> Step<Edge> {
   index = edge_of(move)
   Step { edge: edges[index], index, direction: if is_forward(move) { :forward } else { :backward } }
+}
+
+// The claims above are written in terms of these definitions, which are never compiled.
+
+// Whether a cover is a solution with each number replaced by the edge or node that it stands for.
+spec fn shows_solution<Edge: Copy, Node: Copy>(
+  edges: [Edge],
+  nodes: [Node],
+  solution: Solution,
+  shown: Cover<Edge, Node>,
+) -> Bool {
+  shown.trails.size == solution.routes.size
+    and (every at, route in solution.routes { shows_route(edges, nodes, route, shown.trails[at]) })
+    and shows_nodes(nodes, solution.unbalanced, shown.unbalanced)
+    and shows_nodes(nodes, solution.pieces, shown.pieces)
+}
+
+spec fn shows_route<Edge: Copy, Node: Copy>(
+  edges: [Edge],
+  nodes: [Node],
+  route: Route,
+  trail: Trail<Edge, Node>,
+) -> Bool {
+  is_at(nodes, route.start, trail.start)
+    and is_at(nodes, route.end, trail.end)
+    and trail.is_closed == (route.start == route.end)
+    and trail.steps.size == route.moves.size
+    and every at, step in trail.steps {
+      route.moves[at] == 2 * step.index + Int(step.direction is :backward)
+        and is_at(edges, step.index, step.edge)
+    }
+}
+
+spec fn shows_nodes<Node: Copy>(nodes: [Node], numbers: [Size], shown: [Node]) -> Bool {
+  shown.size == numbers.size and every at, number in numbers { is_at(nodes, number, shown[at]) }
+}
+
+spec fn is_at<Item: Exact>(items: [Item], index: Int, item: Item) -> Bool {
+  0 <= index < items.size and identical(items[index], item)
 }
