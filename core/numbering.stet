@@ -13,8 +13,24 @@ pub fn number_nodes<Edge, Node: Copy>(
   ends: fn(Edge) -> (Node, Node),
   is_before: fn(Node, Node) -> Bool,
 ) -> Numbering<Node> {
+  spec given = all_ends(edges, ends)
+  spec is_order = is_strict_weak_order(given, is_before)
+
+  // No node has two numbers, and each end has the number of a node that's the same as it.
+  claim result.links.size == edges.size
+  claim if is_order { is_in_order(result.nodes, is_before) }
+  claim if is_order {
+    every index, link in result.links {
+      stands_for(result.nodes, link.from, given[2 * index], is_before)
+        and stands_for(result.nodes, link.to, given[2 * index + 1], is_before)
+    }
+  }
+
   var sorted = List<End<Node>>()
   for index, edge in edges {
+    invariant sorted.size == 2 * index
+    invariant every at, end in sorted { end.position == at and identical(end.node, given[at]) }
+
     (from, to) = ends(edge)
 
     // With <= or ==, edges that meet would silently be taken to have different nodes.
@@ -24,11 +40,42 @@ pub fn number_nodes<Edge, Node: Copy>(
   }
 
   // The sort is stable, so of several equal nodes, the one that was mentioned first is kept.
+  spec unsorted = sorted
   sorted.sort_with((a, b) => is_before(a.node, b.node))
+  prove every end in sorted {
+    end.position < given.size and identical(end.node, given[end.position])
+  }
+
+  prove if is_order {
+    every later in 0..sorted.size {
+      every earlier in 0..later { not is_before(sorted[later].node, sorted[earlier].node) }
+    }
+  }
+
+  prove every position in 0..given.size {
+    any end in sorted { end.position == unsorted[position].position }
+  }
+
   var nodes = List<Node>(), numbers = List<Size>.filled(sorted.size, 0)
-  for end in take sorted {
+  for _at, end in sorted {
+    invariant numbers.size == sorted.size and nodes.is_empty() == (_at == 0)
+    invariant every node in nodes {
+      any done in sorted[.._at] { identical(done.node, node) }
+    }
+
+    invariant if is_order { is_in_order(nodes, is_before) }
+    invariant if is_order {
+      every done in sorted[.._at] {
+        stands_for(nodes, numbers[done.position], done.node, is_before)
+      }
+    }
+
     if nodes.is_empty() or is_before(nodes[nodes.size - 1], end.node) { nodes.push(end.node) }
     numbers[end.position] = nodes.size - 1
+  }
+
+  prove if is_order {
+    every position, node in given { stands_for(nodes, numbers[position], node, is_before) }
   }
 
   links = List.filled_by(edges.size, edge => {
@@ -36,4 +83,35 @@ pub fn number_nodes<Edge, Node: Copy>(
   })
 
   Numbering { nodes, links }
+}
+
+// The claims above are written in terms of these definitions, which are never compiled.
+
+// The node at each position.
+spec fn all_ends<Edge: Exact, Node: Exact>(
+  edges: [Edge],
+  ends: fn(Edge) -> (Node, Node),
+) -> [Node] {
+  claim result.size == 2 * edges.size
+  claim every index, edge in edges {
+    identical(result[2 * index], ends(edge).0) and identical(result[2 * index + 1], ends(edge).1)
+  }
+
+  last = edges.last() else return []
+  all_ends(edges[..edges.size - 1], ends) + [ends(last).0, ends(last).1]
+}
+
+spec fn is_in_order<Node: Exact>(nodes: [Node], is_before: fn(Node, Node) -> Bool) -> Bool {
+  every later in 0..nodes.size {
+    every earlier in 0..later { is_before(nodes[earlier], nodes[later]) }
+  }
+}
+
+spec fn stands_for<Node: Exact>(
+  nodes: [Node],
+  number: Size,
+  node: Node,
+  is_before: fn(Node, Node) -> Bool,
+) -> Bool {
+  number < nodes.size and not is_before(nodes[number], node) and not is_before(node, nodes[number])
 }
