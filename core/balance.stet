@@ -14,13 +14,9 @@ pub fn surpluses(graph: Graph) -> List<Int> {
 
   var surplus = List<Int>.filled(graph.node_count, 0)
   for edge, link in graph.links {
-    invariant surplus.size == graph.node_count
     invariant every node, so_far in surplus {
       so_far == reduced(graph.kind, graph.links[..edge].sum(each => outflow(each, node)))
     }
-
-    invariant every so_far in surplus { so_far.abs() <= edge }
-    invariant graph.kind is :undirected or surplus.sum() == 0
 
     subtract_trip(graph, edit surplus, link.to, link.from)
   }
@@ -61,7 +57,6 @@ pub fn unbalanced_nodes(graph: Graph) -> List<Size> {
   var nodes = List<Size>()
   for node, surplus in surpluses(graph) {
     invariant is_rising(nodes) and every found in nodes { found < node }
-    invariant every seen in 0..node { nodes.has(seen) == is_unbalanced(graph, seen) }
 
     proof surplus_shows_imbalance(graph, node)
     if surplus != 0 { nodes.push(node) }

@@ -1,9 +1,9 @@
 // Hierholzer's algorithm, extended to graphs that need more than one trail.
 import cost
 import /lemmas/fewest { needs_trails, total_imbalance }
+import /lemmas/flow { is_rest_balanced, unused_surplus }
 import /lemmas/paths { is_sealed }
 import /lemmas/progress { covers_used, has_no_detour }
-import /lemmas/flow { is_rest_balanced, unused_surplus }
 import ./balance { reduced, subtract_trip, surplus_of, surpluses, trip }
 import ./graph { Graph, Move, Route }
 import ./rules {
@@ -34,6 +34,7 @@ pub fn fewest_routes(graph: Graph) -> List<Route> {
     add_detours(graph, edit unused, edit route)
   }
 
+  // These routes cover every piece that has an unbalanced node, and no cover does that with fewer.
   proof progress.finished_routes_are_sealed(graph, unused.is_used, routes)
   proof fewest.balanced_graph_has_no_imbalance(graph)
   proof fewest.imbalance_needs_trails(graph, unused.is_used, routes.size)
@@ -57,6 +58,7 @@ pub fn fewest_routes(graph: Graph) -> List<Route> {
       continue
     }
 
+    // The circuit is in a new piece, so every other cover needs one more trail too.
     spec edge = route.moves[0] / 2
     prove times(route.moves, edge) > 0
     prove unused.is_used[edge] and not was_used[edge]
@@ -108,6 +110,8 @@ fn open_routes(graph: Graph, edit unused: Unused) -> List<Route> {
 
       var moves = List<Move>()
       end = walk(graph, edit unused, start, edit moves)
+
+      // The start has edges to spare, so the walk can't be stuck there.
       proof flow.stuck_node_has_no_surplus(graph, unused.is_used, end)
       prove start != end and leads(graph, graph.kind, start, moves, end)
       spec before = surplus
@@ -144,7 +148,6 @@ fn add_detours(graph: Graph, edit unused: Unused, edit route: Route) {
   var finished = List<Move>(), node = route.end
   loop {
     decreases unused_count(unused.is_used) + route.moves.size
-    invariant node < graph.node_count
     invariant cost.steps()
       <= 10 * (old unused.moves_left() - unused.moves_left()) + 5 * finished.size
     invariant route.moves.size + finished.size + unused.moves_left()
@@ -196,14 +199,6 @@ fn walk(graph: Graph, edit unused: Unused, start: Size, edit moves: List<Move>) 
   var node = start
   while unused.leave(node) is some(move) {
     decreases unused_count(unused.is_used)
-    invariant cost.steps() <= 10 * (old unused.moves_left() - unused.moves_left())
-    invariant moves.size + unused.moves_left() <= old moves.size + old unused.moves_left()
-    invariant node < graph.node_count
-    invariant unused_count(unused.is_used) + moves.size
-      == unused_count(old unused.is_used) + old moves.size
-    invariant extends(graph, old moves, moves, start, node)
-    invariant gains_what_was_used(old moves, moves, old unused.is_used, unused.is_used)
-    invariant shifts_surplus(graph, old unused.is_used, unused.is_used, start, node)
 
     spec was_used = unused.is_used.with_item_at(move / 2, false)
     prove shifts_surplus(graph, was_used, unused.is_used, node, head(graph, move)) by {

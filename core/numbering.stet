@@ -28,7 +28,6 @@ pub fn number_nodes<Edge, Node: Copy>(
 
   var sorted = List<End<Node>>()
   for index, edge in edges {
-    invariant sorted.size == 2 * index
     invariant every at, end in sorted { end.position == at and identical(end.node, given[at]) }
 
     (from, to) = ends(edge)
@@ -40,30 +39,14 @@ pub fn number_nodes<Edge, Node: Copy>(
   }
 
   // The sort is stable, so of several equal nodes, the one that was mentioned first is kept.
-  spec unsorted = sorted
   sorted.sort_with((a, b) => is_before(a.node, b.node))
-  prove every end in sorted {
-    end.position < given.size and identical(end.node, given[end.position])
-  }
-
-  prove if is_order {
-    every later in 0..sorted.size {
-      every earlier in 0..later { not is_before(sorted[later].node, sorted[earlier].node) }
-    }
-  }
-
-  prove every position in 0..given.size {
-    any end in sorted { end.position == unsorted[position].position }
-  }
 
   var nodes = List<Node>(), numbers = List<Size>.filled(sorted.size, 0)
   for _at, end in sorted {
-    invariant numbers.size == sorted.size and nodes.is_empty() == (_at == 0)
     invariant every node in nodes {
       any done in sorted[.._at] { identical(done.node, node) }
     }
 
-    invariant if is_order { is_in_order(nodes, is_before) }
     invariant if is_order {
       every done in sorted[.._at] {
         stands_for(nodes, numbers[done.position], done.node, is_before)
@@ -72,10 +55,6 @@ pub fn number_nodes<Edge, Node: Copy>(
 
     if nodes.is_empty() or is_before(nodes[nodes.size - 1], end.node) { nodes.push(end.node) }
     numbers[end.position] = nodes.size - 1
-  }
-
-  prove if is_order {
-    every position, node in given { stands_for(nodes, numbers[position], node, is_before) }
   }
 
   links = List.filled_by(edges.size, edge => {

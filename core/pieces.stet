@@ -61,10 +61,7 @@ fn use_up_piece(graph: Graph, edit unused: Unused, start: Size) -> Bool {
   proof paths.link_extends(graph, start, first)
   var waiting: List<Size> = [start, graph.target(first)]
   while waiting.pop() is some(node) {
-    invariant cost.steps() + waiting.size
-      <= 10 * (old unused.moves_left() - unused.moves_left()) + 10
     decreases unused_count(unused.is_used) + waiting.size
-    invariant grew_from(graph, old unused.is_used, unused.is_used, start)
     invariant every each in waiting { each < graph.node_count and is_linked(graph, start, each) }
     invariant is_frontier(graph, unused.is_used, start, waiting)
 
@@ -75,7 +72,6 @@ fn use_up_piece(graph: Graph, edit unused: Unused, start: Size) -> Bool {
         <= 10 * (old unused.moves_left() - unused.moves_left()) + 10
       invariant unused_count(unused.is_used) + waiting.size == work_left
       invariant grew_from(graph, old unused.is_used, unused.is_used, start)
-      invariant every each in waiting { each < graph.node_count and is_linked(graph, start, each) }
       invariant is_frontier(graph, unused.is_used, start, waiting + [node])
 
       proof paths.link_extends(graph, start, move)

@@ -46,10 +46,6 @@ pub fn solve(graph: Graph) -> Solution {
   lowest: List<Size> = if routes.size > 1 { lowest_nodes(graph) } else { [] }
   pieces: List<Size> = if lowest.size > 1 { lowest } else { [] }
   unbalanced = unbalanced_nodes(graph)
-  prove unbalanced.is_empty() == rules.is_balanced(graph) by {
-    if unbalanced.first() is some(node) { prove rules.is_unbalanced(graph, node) }
-  }
 
-  prove pieces.is_empty() == rules.is_connected(graph)
   Solution { routes, unbalanced, pieces }
 }

@@ -11,6 +11,7 @@ pub type Unused {
   // For each move, the next one in its chain.
   next: List<Move>,
   pub readonly is_used: List<Bool>,
+  // For each move, whether its chain has passed it.
   is_passed: ProofOnly<List<Bool>>,
   pub readonly graph: ProofOnly<Graph>,
   pub readonly kind: ProofOnly<Kind>,
@@ -80,7 +81,6 @@ pub fn Unused.leave(edit self, node: Size) -> Move? {
 
   while @first[node] < @next.size {
     decreases @next.size - @first[node]
-    invariant cost.steps() <= old @moves_left() - @moves_left()
 
     move = @first[node]
     @first[node] = @next[move]

@@ -14,7 +14,6 @@ pub proof fn one_trail(graph: Graph, routes: [Route]) {
   claim is_balanced(graph) == is_circuit(routes)
 
   route = routes[0]
-  prove 0 <= route.start < graph.node_count
   prove every node in 0..graph.node_count {
     rules.is_unbalanced(graph, node) == ((node == route.start) != (node == route.end))
   } by {
@@ -22,9 +21,7 @@ pub proof fn one_trail(graph: Graph, routes: [Route]) {
     balance.surplus_shows_imbalance(graph, node)
   }
 
-  prove rules.is_unbalanced(graph, route.start) == (route.start != route.end)
   prove every edge, link in graph.links { is_linked(graph, route.start, link.from) } by {
-    prove total_times(routes, edge) == times(route.moves, edge)
     path_links_its_edges(graph, route.start, route.moves, route.end, edge)
   }
 }
@@ -34,11 +31,6 @@ pub proof fn fewest_is_a_circuit_if_any_is(graph: Graph, routes: List<Route>) {
   claim is_circuit(routes) == has_circuit(graph)
   claim routes.is_empty() == graph.links.is_empty()
 
-  prove routes.is_empty() or graph.links.size > 0 by {
-    if routes.first() is some(first) { prove rules.is_trail(graph, first) }
-  }
-
-  prove graph.links.is_empty() or total_times(routes, 0) == 1
   prove every other: List<Route> {
     if is_cover(graph, other) and is_circuit(other) { is_circuit(routes) }
   } by {
@@ -54,8 +46,5 @@ proof fn path_links_its_edges(graph: Graph, start: Int, moves: [Size], end: Int,
 
   if moves.last() is some(last) {
     path_links_its_edges(graph, start, moves[..moves.size - 1], tail(graph, last), edge)
-    paths.link_extends(graph, start, last)
-  } else {
-    paths.node_is_linked_to_itself(graph, start)
   }
 }

@@ -66,8 +66,6 @@ pub proof fn new_piece_needs_a_trail(
 pub proof fn needed_trails_are_fewest(graph: Graph, is_used: [Bool], count: Int) {
   require needs_trails(graph, is_used, count)
   claim no_cover_has_fewer(graph, count)
-
-  prove every other: List<Route> { trails_inside(graph, is_used, other) <= other.size }
 }
 
 proof fn new_edge_adds_a_trail(

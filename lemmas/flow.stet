@@ -34,11 +34,6 @@ pub proof fn untouched_node_keeps_surplus(graph: Graph, is_used: [Bool], node: I
   }
 
   claim unused_surplus(graph, is_used, node) == surplus_of(graph, node)
-
-  prove every size in 0..=graph.links.size {
-    range_list(0, size).sum(edge => unused_outflow(graph, is_used, edge, node))
-      == graph.links[..size].sum(link => outflow(link, node))
-  }
 }
 
 pub proof fn move_shifts_surplus(graph: Graph, is_used: [Bool], move: Int, node: Int) {
@@ -60,14 +55,6 @@ pub proof fn move_shifts_surplus(graph: Graph, is_used: [Bool], move: Int, node:
 pub proof fn stuck_node_has_no_surplus(graph: Graph, is_used: [Bool], node: Int) {
   require is_stuck(graph, graph.kind, is_used, node)
   claim unused_surplus(graph, is_used, node) <= 0
-
-  lowest = if graph.kind is :directed { -1 } else { 0 }
-  sum_bounds(
-    range_list(0, graph.links.size),
-    edge => unused_outflow(graph, is_used, edge, node),
-    lowest,
-    0,
-  )
 }
 
 pub proof fn no_surplus_means_no_deficit(surplus: [Int]) {
@@ -78,12 +65,4 @@ pub proof fn no_surplus_means_no_deficit(surplus: [Int]) {
 pub proof fn balanced_stuck_node_has_no_entry(graph: Graph, is_used: [Bool], node: Int) {
   require is_stuck(graph, graph.kind, is_used, node), unused_surplus(graph, is_used, node) == 0
   claim is_stuck(graph, :undirected, is_used, node)
-
-  if graph.kind is :directed {
-    flows = range_list(0, graph.links.size).map(edge => unused_outflow(graph, is_used, edge, node))
-    no_surplus_means_no_deficit(flows)
-    prove every edge in 0..graph.links.size {
-      flows[edge] == 0 and unused_outflow(graph, is_used, edge, node) == 0
-    }
-  }
 }

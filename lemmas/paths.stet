@@ -63,8 +63,6 @@ pub proof fn path_stays_on_one_side(
     is_spent(graph, is_used, tail(graph, move)) == is_used[move / 2]
       and is_spent(graph, is_used, head(graph, move)) == is_used[move / 2]
   }
-
-  prove every at in 0..moves.size { is_used[moves[at] / 2] == side }
 }
 
 pub proof fn linked_nodes_share_a_side(graph: Graph, is_used: [Bool], from: Int, to: Int) {

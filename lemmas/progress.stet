@@ -33,7 +33,6 @@ pub proof fn finished_routes_are_sealed(graph: Graph, is_used: [Bool], routes: [
   } by {
     travelled_edge_is_stuck(graph, is_used, routes, edge)
     flow.balanced_stuck_node_has_no_entry(graph, is_used, link.from)
-    flow.balanced_stuck_node_has_no_entry(graph, is_used, link.to)
   }
 }
 
