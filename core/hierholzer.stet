@@ -1,9 +1,9 @@
 // Hierholzer's algorithm, extended to graphs that need more than one trail.
 import cost
-import /lemmas/fewest { needs_trails, total_imbalance }
-import /lemmas/flow { is_rest_balanced, unused_surplus }
-import /lemmas/paths { is_sealed }
-import /lemmas/progress { covers_used, has_no_detour }
+import ../lemmas/fewest { needs_trails, total_imbalance }
+import ../lemmas/flow { is_rest_balanced, unused_surplus }
+import ../lemmas/paths { is_sealed }
+import ../lemmas/progress { covers_used, has_no_detour }
 import ./balance { reduced, subtract_trip, surplus_of, surpluses, trip }
 import ./graph { Graph, Move, Route }
 import ./rules {

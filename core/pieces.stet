@@ -1,6 +1,6 @@
 // The connected pieces of a graph's edges. Directions are ignored.
 import cost
-import /lemmas/paths { is_sealed, is_spent, only_grew }
+import ../lemmas/paths { is_sealed, is_spent, only_grew }
 import ./graph { Graph }
 import ./rules { is_connected, is_linked, is_lowest_of_piece, is_rising, names_each_piece }
 import ./unused { Unused, unused_count }

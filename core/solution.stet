@@ -1,6 +1,6 @@
 // The whole answer for a numbered graph, with the claims that it follows SPEC.md.
 import cost
-import /lemmas/circuit
+import ../lemmas/circuit
 import ./balance { unbalanced_nodes }
 import ./graph { Graph, Route }
 import ./hierholzer { fewest_routes }

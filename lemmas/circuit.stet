@@ -1,7 +1,7 @@
 // What a cover of one trail says about its graph.
-import /core/balance
-import /core/graph { Graph, Route }
-import /core/rules {
+import ../core/balance
+import ../core/graph { Graph, Route }
+import ../core/rules {
   has_circuit, head, is_balanced, is_circuit, is_connected, is_cover, is_linked, leads,
   no_cover_has_fewer, tail, times, total_times,
 }

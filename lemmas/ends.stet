@@ -1,7 +1,7 @@
 // In any cover at all, a node's surplus is made up by the trails that start and end there.
-import /core/balance { outflow, reduced, surplus_of, trip }
-import /core/graph { Graph, Route }
-import /core/rules { head, is_cover, is_trail, leads, tail, times, total_times }
+import ../core/balance { outflow, reduced, surplus_of, trip }
+import ../core/graph { Graph, Route }
+import ../core/rules { head, is_cover, is_trail, leads, tail, times, total_times }
 
 pub proof fn ends_explain_surplus(graph: Graph, routes: [Route], node: Int) {
   require is_cover(graph, routes)

@@ -1,9 +1,9 @@
 // Why no cover can have fewer trails. A trail has two ends, so every cover spends a trail on each
 // two units of imbalance. It also needs one for each piece that has no imbalance, since a trail
 // can't leave its piece.
-import /core/balance { surplus_of, trip }
-import /core/graph { Graph, Route }
-import /core/rules {
+import ../core/balance { surplus_of, trip }
+import ../core/graph { Graph, Route }
+import ../core/rules {
   is_balanced, is_cover, is_trail, is_unbalanced, no_cover_has_fewer, times, total_times,
 }
 import ./ends

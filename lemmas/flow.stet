@@ -1,9 +1,9 @@
 // How the unused edges balance at each node. This is why a walk can only get stuck at a node that
 // has too few edges out of it, or else back where it began.
-import /core/balance { outflow, reduced, surplus_of, trip }
-import /core/graph { Graph }
-import /core/rules { head, is_move, tail }
-import /core/unused { is_stuck }
+import ../core/balance { outflow, reduced, surplus_of, trip }
+import ../core/graph { Graph }
+import ../core/rules { head, is_move, tail }
+import ../core/unused { is_stuck }
 
 // What an edge adds to a node's surplus while it's unused.
 pub spec fn unused_outflow(graph: Graph, is_used: [Bool], edge: Int, node: Int) -> Int {

@@ -1,7 +1,7 @@
 // Paths, and the sets of edges that no path can enter or leave.
-import /core/graph { Graph, Kind }
-import /core/rules { Path, head, is_connected, is_linked, is_move, leads, tail }
-import /core/unused { is_stuck }
+import ../core/graph { Graph, Kind }
+import ../core/rules { Path, head, is_connected, is_linked, is_move, leads, tail }
+import ../core/unused { is_stuck }
 
 // Whether every edge at a node is used, whichever way it points.
 pub spec fn is_spent(graph: Graph, is_used: [Bool], node: Int) -> Bool {

@@ -1,7 +1,7 @@
 // What's true of the routes partway through Hierholzer's algorithm.
-import /core/graph { Graph, Route }
-import /core/rules { head, is_trail, tail, times, total_times }
-import /core/unused { is_stuck }
+import ../core/graph { Graph, Route }
+import ../core/rules { head, is_trail, tail, times, total_times }
+import ../core/unused { is_stuck }
 import ./flow { is_rest_balanced }
 import ./paths { is_sealed, is_spent }
 
