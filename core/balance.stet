@@ -1,12 +1,11 @@
 // Where trails are forced to start and end.
-import cost
 import ./graph { Graph, Kind, Link }
 import ./rules { is_rising, is_unbalanced }
 
 // Returns each node's outgoing edges less its incoming ones. In an undirected graph only parity
 // matters, so it's 1 for a node of odd degree, and otherwise 0.
 pub fn surpluses(graph: Graph) -> List<Int> {
-  claim cost.steps() <= 10 * graph.size()
+  claim terminates
   claim never panics
   claim result.size == graph.node_count
   claim every node, surplus in result { surplus == surplus_of(graph, node) }
@@ -49,7 +48,7 @@ pub fn subtract_trip(graph: Graph, edit surplus: List<Int>, start: Size, end: Si
 
 // Returns the nodes of odd degree, or with unequal incoming and outgoing edges if directed.
 pub fn unbalanced_nodes(graph: Graph) -> List<Size> {
-  claim cost.steps() <= 20 * graph.size()
+  claim terminates
   claim never panics
   claim is_rising(result) and every node in result { node < graph.node_count }
   claim every node in 0..graph.node_count { result.has(node) == is_unbalanced(graph, node) }

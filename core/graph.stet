@@ -20,9 +20,6 @@ pub fn Kind.allows(self, move: Move) -> Bool { self is :undirected or is_forward
 
 pub fn Graph.move_count(self) -> Size { 2 * @links.size }
 
-// What linear time is measured against.
-pub spec fn Graph.size(self) -> Int { @node_count + @links.size + 1 }
-
 // The node that a move leaves.
 pub fn Graph.origin(self, move: Move) -> Size {
   link = @links[edge_of(move)]

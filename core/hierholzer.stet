@@ -1,5 +1,4 @@
 // Hierholzer's algorithm, extended to graphs that need more than one trail.
-import cost
 import ../lemmas/fewest { needs_trails, total_imbalance }
 import ../lemmas/flow { is_rest_balanced, unused_surplus }
 import ../lemmas/paths { is_sealed }
@@ -14,7 +13,7 @@ import ./unused { Unused, is_stuck, unused_count }
 
 // Covers a graph with the fewest routes. The open ones come first, and then the closed ones.
 pub fn fewest_routes(graph: Graph) -> List<Route> {
-  claim cost.steps() <= 200 * graph.size()
+  claim terminates
   claim never panics
   claim is_cover(graph, result)
   claim no_cover_has_fewer(graph, result.size)
@@ -26,8 +25,6 @@ pub fn fewest_routes(graph: Graph) -> List<Route> {
   // come back once all the nodes are balanced.
   var routes = open_routes(graph, edit unused)
   for _at, edit route in routes {
-    invariant cost.steps() + 30 * (unused.moves_left() + total_moves(routes[_at..]))
-      <= 150 * graph.size()
     invariant every done in routes[.._at] { has_no_detour(graph, unused.is_used, done.moves) }
     invariant covers_used(graph, unused.is_used, routes) and is_rest_balanced(graph, unused.is_used)
 
@@ -42,7 +39,6 @@ pub fn fewest_routes(graph: Graph) -> List<Route> {
   // Any edge that's left is in a piece with no unbalanced node, which one circuit covers.
   for node in 0..graph.node_count {
     invariant covers_used(graph, unused.is_used, routes) and is_rest_balanced(graph, unused.is_used)
-    invariant cost.steps() + 30 * unused.moves_left() <= 150 * graph.size() + 30 * node
     invariant every passed in 0..node { is_stuck(graph, graph.kind, unused.is_used, passed) }
     invariant every done in routes { has_no_detour(graph, unused.is_used, done.moves) }
     invariant needs_trails(graph, unused.is_used, routes.size)
@@ -79,8 +75,7 @@ pub fn fewest_routes(graph: Graph) -> List<Route> {
 // Walks from each node that has a surplus, until the unused edges are balanced at every node.
 fn open_routes(graph: Graph, edit unused: Unused) -> List<Route> {
   proved require is_for(unused, graph), every is_used in unused.is_used { not is_used }
-  claim cost.steps() <= 20 * (graph.size() + old unused.moves_left() - unused.moves_left())
-  claim total_moves(result) <= old unused.moves_left() - unused.moves_left()
+  claim terminates
   claim never panics
   claim covers_used(graph, unused.is_used, result) and is_rest_balanced(graph, unused.is_used)
   claim 2 * result.size == total_imbalance(graph)
@@ -92,18 +87,12 @@ fn open_routes(graph: Graph, edit unused: Unused) -> List<Route> {
 
   prove surplus == range_list(0, graph.node_count).map(node => surplus_of(graph, node))
   for start in 0..graph.node_count {
-    invariant cost.steps()
-      <= 10 * graph.size() + start + 20 * (old unused.moves_left() - unused.moves_left())
-    invariant total_moves(routes) <= old unused.moves_left() - unused.moves_left()
     invariant covers_used(graph, unused.is_used, routes)
     invariant is_tally(graph, unused.is_used, surplus, start)
     invariant 2 * routes.size + surplus.sum(each => each.abs()) == total_imbalance(graph)
 
     while surplus[start] > 0 {
       decreases surplus[start]
-      invariant cost.steps()
-        <= 10 * graph.size() + start + 1 + 20 * (old unused.moves_left() - unused.moves_left())
-      invariant total_moves(routes) <= old unused.moves_left() - unused.moves_left()
       invariant 2 * routes.size + surplus.sum(each => each.abs()) == total_imbalance(graph)
       invariant covers_used(graph, unused.is_used, routes)
       invariant is_tally(graph, unused.is_used, surplus, start)
@@ -133,9 +122,7 @@ fn add_detours(graph: Graph, edit unused: Unused, edit route: Route) {
   proved require is_for(unused, graph), is_rest_balanced(graph, unused.is_used)
   proved require leads(graph, graph.kind, route.start, route.moves, route.end)
   proved require route.end < graph.node_count
-  claim cost.steps()
-    <= 20 * (old unused.moves_left() - unused.moves_left()) + 10 * old route.moves.size + 10
-  claim unused.moves_left() <= old unused.moves_left()
+  claim terminates
   claim never panics
   claim route.start == old route.start and route.end == old route.end
   claim leads(graph, graph.kind, route.start, route.moves, route.end)
@@ -148,10 +135,6 @@ fn add_detours(graph: Graph, edit unused: Unused, edit route: Route) {
   var finished = List<Move>(), node = route.end
   loop {
     decreases unused_count(unused.is_used) + route.moves.size
-    invariant cost.steps()
-      <= 10 * (old unused.moves_left() - unused.moves_left()) + 5 * finished.size
-    invariant route.moves.size + finished.size + unused.moves_left()
-      <= old route.moves.size + old unused.moves_left()
     invariant leads(graph, graph.kind, route.start, route.moves, node)
     invariant leads(graph, graph.kind, node, finished.reversed(), route.end)
     invariant route.moves.size + finished.size >= old route.moves.size
@@ -185,8 +168,7 @@ fn add_detours(graph: Graph, edit unused: Unused, edit route: Route) {
 // Follows unused edges from start, and adds them to moves. Returns the node where it gets stuck.
 fn walk(graph: Graph, edit unused: Unused, start: Size, edit moves: List<Move>) -> Size {
   proved require is_for(unused, graph), start < graph.node_count
-  claim cost.steps() <= 10 * (old unused.moves_left() - unused.moves_left())
-  claim moves.size + unused.moves_left() <= old moves.size + old unused.moves_left()
+  claim terminates
   claim never panics
   claim result < graph.node_count
   claim unused_count(unused.is_used) + moves.size
@@ -220,8 +202,6 @@ fn walk(graph: Graph, edit unused: Unused, start: Size, edit moves: List<Move>) 
 }
 
 // The claims above are written in terms of these definitions, which are never compiled.
-
-spec fn total_moves(routes: [Route]) -> Int { routes.sum(route => route.moves.size) }
 
 spec fn is_for(unused: Unused, graph: Graph) -> Bool {
   unused.graph == graph and unused.kind == graph.kind

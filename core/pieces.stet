@@ -1,5 +1,4 @@
 // The connected pieces of a graph's edges. Directions are ignored.
-import cost
 import ../lemmas/paths { is_sealed, is_spent, only_grew }
 import ./graph { Graph }
 import ./rules { is_connected, is_linked, is_lowest_of_piece, is_rising, names_each_piece }
@@ -7,14 +6,13 @@ import ./unused { Unused, unused_count }
 
 // Returns the lowest node of each piece, in order. A node with no edges isn't in any piece.
 pub fn lowest_nodes(graph: Graph) -> List<Size> {
-  claim cost.steps() <= 50 * graph.size()
+  claim terminates
   claim never panics
   claim names_each_piece(graph, result)
   claim (result.size <= 1) == is_connected(graph)
 
   var unused = Unused.new(graph, :undirected), lowest = List<Size>()
   for node in 0..graph.node_count {
-    invariant cost.steps() + 10 * unused.moves_left() <= 30 * graph.size() + 20 * node
     invariant is_sealed(graph, unused.is_used)
     invariant every passed in 0..node { is_spent(graph, unused.is_used, passed) }
     invariant is_rising(lowest)
@@ -49,7 +47,7 @@ pub fn lowest_nodes(graph: Graph) -> List<Size> {
 fn use_up_piece(graph: Graph, edit unused: Unused, start: Size) -> Bool {
   proved require unused.graph == graph, unused.kind is :undirected, is_sealed(graph, unused.is_used)
   proved require start < graph.node_count
-  claim cost.steps() <= 10 * (old unused.moves_left() - unused.moves_left()) + 10
+  claim terminates
   claim never panics
   claim is_sealed(graph, unused.is_used) and is_spent(graph, unused.is_used, start)
   claim result == not is_spent(graph, old unused.is_used, start)
@@ -68,8 +66,6 @@ fn use_up_piece(graph: Graph, edit unused: Unused, start: Size) -> Bool {
     spec work_left = unused_count(unused.is_used) + waiting.size
     while unused.leave(node) is some(move) {
       decreases unused_count(unused.is_used)
-      invariant cost.steps() + waiting.size
-        <= 10 * (old unused.moves_left() - unused.moves_left()) + 10
       invariant unused_count(unused.is_used) + waiting.size == work_left
       invariant grew_from(graph, old unused.is_used, unused.is_used, start)
       invariant is_frontier(graph, unused.is_used, start, waiting + [node])

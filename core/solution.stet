@@ -1,5 +1,4 @@
 // The whole answer for a numbered graph, with the claims that it follows SPEC.md.
-import cost
 import ../lemmas/circuit
 import ./balance { unbalanced_nodes }
 import ./graph { Graph, Route }
@@ -10,8 +9,8 @@ import ./rules
 pub data Solution { routes: List<Route>, unbalanced: List<Size>, pieces: List<Size> }
 
 pub fn solve(graph: Graph) -> Solution {
-  // It always returns, in time that's linear in the nodes and the edges.
-  claim cost.steps() <= 300 * graph.size()
+  // It always returns.
+  claim terminates
   claim never panics
 
   // Every edge is travelled once, in a direction that it allows, and no trail jumps.

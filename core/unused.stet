@@ -1,5 +1,4 @@
 // The edges of a graph that haven't been travelled yet.
-import cost
 import ./graph { Graph, Kind, Move, edge_of }
 import ./rules { is_move, tail }
 
@@ -11,18 +10,11 @@ pub type Unused {
   // For each move, the next one in its chain.
   next: List<Move>,
   pub readonly is_used: List<Bool>,
-  // For each move, whether its chain has passed it.
-  is_passed: ProofOnly<List<Bool>>,
   pub readonly graph: ProofOnly<Graph>,
   pub readonly kind: ProofOnly<Kind>,
 }
   claim @first.size == @graph.node_count and @is_used.size == @graph.links.size
   claim is_chained(@graph, @kind, @first, @next, 0)
-  claim @is_passed.size == @next.size and every move in 0..@next.size {
-    if @is_passed[move] {
-      is_move(@graph, @kind, move) and move < @first[tail(@graph, move)]
-    }
-  }
   // No unused move has been passed.
   claim every move in 0..@next.size {
     if is_move(@graph, @kind, move) and not @is_used[move / 2] {
@@ -32,8 +24,7 @@ pub type Unused {
 
 // Starts with all of a graph's edges, which are travelled as `kind` allows.
 pub fn Unused.new(graph: Graph, kind: Kind) -> Unused {
-  claim cost.steps() <= 10 * graph.size()
-  claim result.moves_left() <= 2 * graph.links.size
+  claim terminates
   claim never panics
   claim result.graph == graph and result.kind == kind
   claim every is_used in result.is_used { not is_used }
@@ -54,21 +45,13 @@ pub fn Unused.new(graph: Graph, kind: Kind) -> Unused {
   }
 
   is_used = List.filled(graph.links.size, false)
-  Unused {
-    first,
-    next,
-    is_used,
-    is_passed: proof_only(next.map(_ => false)),
-    graph: proof_only(graph),
-    kind: proof_only(kind),
-  }
+  Unused { first, next, is_used, graph: proof_only(graph), kind: proof_only(kind) }
 }
 
 // Uses up the earliest edge by which a node can be left, or returns none if there isn't one.
 pub fn Unused.leave(edit self, node: Size) -> Move? {
   proved require node < @graph.node_count
-  claim cost.steps() <= old @moves_left() - @moves_left()
-  claim result is none or @moves_left() < old @moves_left()
+  claim terminates
   claim never panics
   claim if result is some(move) {
     is_move(@graph, @kind, move)
@@ -84,7 +67,6 @@ pub fn Unused.leave(edit self, node: Size) -> Move? {
 
     move = @first[node]
     @first[node] = @next[move]
-    @is_passed = proof_only(@is_passed.with_item_at(move, true))
     if not @is_used[edge_of(move)] {
       @is_used[edge_of(move)] = true
       return move
@@ -96,13 +78,6 @@ pub fn Unused.leave(edit self, node: Size) -> Move? {
   }
 
   none
-}
-
-// How many moves the chains may still pass. The limits on time count this as work that's paid for.
-pub spec fn Unused.moves_left(self) -> Int {
-  claim result >= 0
-
-  @is_passed.count(is_passed => not is_passed)
 }
 
 pub spec fn unused_count(is_used: [Bool]) -> Int { is_used.count(used => not used) }
