@@ -11,3 +11,9 @@
 4. No cover has fewer trails, and if a single circuit exists, that's what I get.
 5. If I don't get a circuit, I'm told exactly which nodes are unbalanced, and one node of each piece if there are several.
 6. Once nodes are numbered, time is linear, and no trail is too long for the stack.
+
+## Other rules
+- A loop is always travelled forward, and adds two to its node's degree.
+- A node with no edges isn't a piece, and doesn't prevent a circuit.
+- If the order can't tell several nodes apart, results name the one that the edges mention first.
+- `UnknownNode` names the first edge that has an end out of range.

@@ -37,8 +37,8 @@ pub fn Cover.is_circuit(self) -> Bool { @trails.size == 1 and @trails[0].is_clos
 
 // Covers edges whose nodes are of any type. `ends` gives an edge's two ends, and is called once for
 // each edge. `is_before` is a strict order, as for a sort, and two nodes are the same if neither is
-// before the other. It panics if a node is before itself. This sorts the ends, and the rest of its
-// work is linear.
+// before the other. Passing <= or == is a panic. This sorts the ends, and the rest of its work is
+// linear.
 pub fn cover<Edge: Copy, Node: Copy>(
   edges: [Edge],
   kind: Kind,
