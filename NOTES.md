@@ -16,4 +16,4 @@
 - A loop is always travelled forward, and adds two to its node's degree.
 - A node with no edges isn't a piece, and doesn't prevent a circuit.
 - If the order can't tell several nodes apart, results name the one that the edges mention first.
-- `UnknownNode` names the first edge that has an end out of range.
+- `UnknownNode` names the first edge that has an end out of range, and its first end if both are.

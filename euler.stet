@@ -50,7 +50,7 @@ pub fn cover<Edge: Copy, Node: Copy>(
   cover_graph(edges, numbering.nodes, numbered)
 }
 
-// The edge at this index has an end that isn't in 0..node_count.
+// The edge at this index is the first that has an end that isn't in 0..node_count.
 pub data UnknownNode { index: Size, node: Int }
 
 UnknownNode is Shown {
@@ -67,6 +67,10 @@ pub fn cover_numbered<Edge: Copy>(
   node_count: Size,
   ends: fn(Edge) -> (Int, Int),
 ) -> Cover<Edge, Int> fails UnknownNode {
+  // Edges are refused just when an end is out of range, and the first such end is named.
+  claim succeeds == every edge in edges { is_in_range(ends(edge), node_count) }
+  claim if fails error { is_first_unknown(edges, node_count, ends, error) }
+
   links = checked_links(edges, node_count, ends)
   nodes = List<Int>.filled_by(node_count, node => node)
   cover_graph(edges, nodes, Graph { kind, node_count, links })
@@ -74,10 +78,8 @@ pub fn cover_numbered<Edge: Copy>(
 
 fn checked_links<Edge>(edges: [Edge], node_count: Size, ends: fn(Edge) -> (Int, Int)) -> List<Link>
     fails UnknownNode {
-  claim succeeds == every edge in edges {
-    0 <= ends(edge).0 < node_count and 0 <= ends(edge).1 < node_count
-  }
-
+  claim succeeds == every edge in edges { is_in_range(ends(edge), node_count) }
+  claim if fails error { is_first_unknown(edges, node_count, ends, error) }
   claim if succeeds {
     result.size == edges.size and every index, link in result {
       link.from == ends(edges[index]).0 and link.to == ends(edges[index]).1
@@ -132,6 +134,24 @@ fn step_of<Edge: Copy>(edges: [Edge], move: Move) -> Step<Edge> {
 }
 
 // The claims above are written in terms of these definitions, which are never compiled.
+
+spec fn is_in_range(pair: (Int, Int), node_count: Int) -> Bool {
+  0 <= pair.0 < node_count and 0 <= pair.1 < node_count
+}
+
+// Whether an error names the first edge with an end out of range, and the first such end of it.
+spec fn is_first_unknown<Edge: Exact>(
+  edges: [Edge],
+  node_count: Int,
+  ends: fn(Edge) -> (Int, Int),
+  error: UnknownNode,
+) -> Bool {
+  if error.index >= edges.size { return false }
+  (first, second) = ends(edges[error.index])
+  (every earlier in 0..error.index { is_in_range(ends(edges[earlier]), node_count) })
+    and not 0 <= error.node < node_count
+    and error.node == if 0 <= first < node_count { second } else { first }
+}
 
 // Whether a cover is a solution with each number replaced by the edge or node that it stands for.
 spec fn shows_solution<Edge: Copy, Node: Copy>(

@@ -79,6 +79,20 @@ test "a node that's out of range is refused" {
   expect cover([(0, 1), edge], :directed) fails UnknownNode { index: 1, node }
 }
 
+test "of several ends that are out of range, the first is named" {
+  kind = each(Kind.all)
+  expect cover([(0, 1), (2, 8), (-1, 3), (9, 9)], kind) fails UnknownNode { index: 1, node: 8 }
+  expect cover([(0, 1), (9, -1), (8, 0)], kind) fails UnknownNode { index: 1, node: 9 }
+}
+
+test "with no nodes, any edge is refused" {
+  edges: List<Pair> = [(0, 0)]
+  expect euler.cover_numbered(edges, each(Kind.all), 0, edge => edge) fails UnknownNode {
+    index: 0,
+    node: 0,
+  }
+}
+
 expect "{UnknownNode { index: 1, node: 9 }}" == "edge 1 has an end at node 9, which is out of range"
 
 test "every graph of three edges on four nodes is covered as well as a search can" {
