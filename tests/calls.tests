@@ -1,0 +1,37 @@
+// `ends` may be slow or have effects, so both calls promise to use it once for each edge.
+import euler { Kind }
+
+const node_count = 5
+
+type Node = Int where 0 <= it < node_count
+
+// Gives the ends of the edge at an index, and records that it was asked.
+fn ask(pairs: [(Node, Node)], index: Int, edit asked: List<Int>) -> (Int, Int) {
+  asked.push(index)
+  (pairs[index].0, pairs[index].1)
+}
+
+test "cover asks for each edge's ends once" (pairs: List<(Node, Node)>, kind: Kind) {
+  edges = List<Int>.filled_by(pairs.size, index => index)
+  var asked = List<Int>()
+  _ = euler.cover(edges, kind, edge => ask(pairs, edge, edit asked), (a, b) => a < b)
+  expect asked.sorted() == edges
+}
+
+test "cover_numbered asks for each edge's ends once" (pairs: List<(Node, Node)>, kind: Kind) {
+  edges = List<Int>.filled_by(pairs.size, index => index)
+  var asked = List<Int>()
+  _ = euler.cover_numbered(edges, kind, node_count, edge => ask(pairs, edge, edit asked))
+  expect asked.sorted() == edges
+}
+
+test "a refused edge isn't asked about again" {
+  edges: List<Int> = [1, node_count]
+  var asked = List<Int>()
+  expect euler.cover_numbered(edges, each(Kind.all), node_count, edge => {
+    asked.push(edge)
+    (0, edge)
+  }) fails
+
+  expect asked.sorted() == edges
+}
