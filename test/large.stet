@@ -1,61 +1,41 @@
-// Covers large graphs whose answers are known, checks each cover, and prints the times. Each
+// Covers large graphs within a limit on CPU time, checks each cover, and prints the times. Each
 // graph has a million edges, unless an argument gives another number.
 import euler { Cover, Kind }
-import random
+import tasks
+import ../bench/shapes { Pair, Sample, Shape }
 
-type Pair = (Int, Int)
+// How many trails, unbalanced nodes and pieces a cover has.
+type Counts = (Int, Int, Int)
 
-// A graph, and how many trails, unbalanced nodes and pieces its cover should have.
-data Sample { name: Text, node_count: Size, edges: List<Pair>, expected: (Int, Int, Int) }
+type Problem = wrong_cover(Shape) | stopped(Shape, tasks.StopReport) | usage
 
-data WrongCover { sample: Text }
-data Usage {}
-
-Usage is Shown {
-  fn text(self) -> LogLine { "give a number of edges, of at least 4" }
-}
-
-// One trail that's far too long for recursion.
-fn path(size: Size) -> Sample {
-  edges = List<Pair>.filled_by(size, at => (at, at + 1))
-  Sample { name: "path", node_count: size + 1, edges, expected: (1, 2, 0) }
-}
-
-// Each detour is only found from inside the one before it.
-fn nested_cycles(size: Size) -> Sample {
-  half = size / 2
-  edges =
-    List<Pair>.filled_by(half, at => (at + 1, at)) + List<Pair>.filled_by(half, at => (at, at + 1))
-  Sample { name: "nested cycles", node_count: half + 1, edges, expected: (1, 0, 0) }
-}
-
-// This would take quadratic time if a node's used edges were looked at again.
-fn loops(size: Size) -> Sample {
-  Sample {
-    name: "loops",
-    node_count: 1,
-    edges: List<Pair>.filled(size, (0, 0)),
-    expected: (1, 0, 0),
+Problem is Shown {
+  fn text(self) -> LogLine {
+    match self {
+      :wrong_cover(shape) => "the cover of {shape.name} is wrong"
+      :stopped(shape, report) => "the cover of {shape.name} didn't finish: {report}"
+      :usage => "give a number of edges, of at least 4"
+    }
   }
 }
 
-// This would take quadratic time if each trail did any work on the whole graph.
-fn separate_edges(size: Size) -> Sample {
-  edges = List<Pair>.filled_by(size, at => (2 * at, 2 * at + 1))
-  Sample { name: "separate edges", node_count: 2 * size, edges, expected: (size, 2 * size, size) }
+// This is over ten times what the slowest shape needs in a development build, and a small part of
+// what a million edges need if the work is quadratic.
+fn cpu_limit(edge_count: Size) -> Duration { 1s + 20us * edge_count }
+
+// The counts for a graph in one piece, by Euler's theorem.
+fn counts_by_degrees(sample: Sample, kind: Kind) -> Counts {
+  var surplus = List<Int>.filled(sample.node_count, 0)
+  for (first, second) in sample.edges {
+    surplus[first] += 1
+    surplus[second] -= 1
+  }
+
+  loose_ends = surplus.map(each => if kind is :directed { each.abs() } else { each.abs() % 2 })
+  (max(1, loose_ends.sum() / 2), loose_ends.count(ends => ends > 0), 0)
 }
 
-// A round trip between random nodes, in random order, so that nearly every step misses the cache.
-fn shuffled_trip(size: Size) -> Sample {
-  var rng = random.new(1)
-  node_count = size / 4
-  stops = List<Int>.filled_by(size, _ => rng.below(node_count))
-  var edges = List<Pair>.filled_by(size, at => (stops[at], stops[(at + 1) % size]))
-  rng.shuffle(edit edges)
-  Sample { name: "shuffled trip", node_count, edges, expected: (1, 0, 0) }
-}
-
-fn is_right(sample: Sample, kind: Kind, found: Cover<Pair, Int>) -> Bool {
+fn is_right(sample: Sample, kind: Kind, expected: Counts, found: Cover<Pair, Int>) -> Bool {
   var is_seen = List.filled(sample.edges.size, false)
   for trail in found.trails {
     var at = trail.start
@@ -69,31 +49,40 @@ fn is_right(sample: Sample, kind: Kind, found: Cover<Pair, Int>) -> Bool {
     }
   }
 
-  counts: (Int, Int, Int) = (found.trails.size, found.unbalanced.size, found.pieces.size)
-  not is_seen.has(false) and counts == sample.expected
+  counts: Counts = (found.trails.size, found.unbalanced.size, found.pieces.size)
+  not is_seen.has(false) and counts == expected
 }
 
-fn time(
-  sample: Sample,
-  kind: Kind,
-  cover: fn() -> Cover<Pair, Int> fails euler.UnknownNode,
-) -> Int {
-  start = Clock.monotonic()
-  found = cover()
-  elapsed = Clock.monotonic() - start
-  if not is_right(sample, kind, found) { fail WrongCover { sample: sample.name } }
-  elapsed.ms()
+type Call = numbered | compared
+
+fn cover(sample: Sample, kind: Kind, call: Call) -> Cover<Pair, Int> {
+  match call {
+    :numbered => euler.cover_numbered(sample.edges, kind, sample.node_count, edge => edge)
+    :compared => euler.cover(sample.edges, kind, edge => edge, (a, b) => a < b)
+  }
 }
 
-fn run(sample: Sample) {
+// Checks one call, and returns how many milliseconds it took.
+fn time(shape: Shape, sample: Sample, kind: Kind, expected: Counts, call: Call) -> Int {
+  limits = tasks.Limits { cpu: :total(cpu_limit(sample.edges.size)) }
+  tasks.isolated(limits: limits, () => {
+    start = Clock.monotonic()
+    found = cover(sample, kind, call)
+    elapsed = Clock.monotonic() - start
+    if not is_right(sample, kind, expected, found) { fail Problem.wrong_cover(shape) }
+    elapsed.ms()
+  }) catch tasks.StopReport(report) {
+    fail Problem.stopped(shape, report)
+  }
+}
+
+fn run(shape: Shape, size: Size) {
+  sample = shape.sample(size)
   for kind in Kind.all {
-    numbered = time(sample, kind, () => {
-      euler.cover_numbered(sample.edges, kind, sample.node_count, edge => edge)
-    })
-
-    compared =
-      time(sample, kind, () => euler.cover(sample.edges, kind, edge => edge, (a, b) => a < b))
-    Console.print("{sample.name}, {kind.name}: {numbered} ms numbered, {compared} ms compared")
+    expected = shape.counts(size, kind) else counts_by_degrees(sample, kind)
+    numbered = time(shape, sample, kind, expected, :numbered)
+    compared = time(shape, sample, kind, expected, :compared)
+    Console.print("{shape.name}, {kind.name}: {numbered} ms numbered, {compared} ms compared")
   }
 }
 
@@ -105,13 +94,9 @@ fn parse_size(text: Str) -> Size? {
 fn main() {
   size: Size = match Env.args() {
     [] => 1_000_000
-    [arg] => parse_size(arg.utf8_lossy()) else fail Usage {}
-    else => fail Usage {}
+    [arg] => parse_size(arg.utf8_lossy()) else fail Problem.usage
+    else => fail Problem.usage
   }
 
-  run(path(size))
-  run(nested_cycles(size))
-  run(loops(size))
-  run(separate_edges(size))
-  run(shuffled_trip(size))
+  for shape in Shape.all { run(shape, size) }
 }
