@@ -1,5 +1,6 @@
-// `ends` may be slow or have effects, so both calls promise to use it once for each edge.
+// How often the caller's own functions are called. They may be slow, or have effects.
 import euler { Kind }
+import random
 
 const node_count = 5
 
@@ -34,4 +35,22 @@ test "a refused edge isn't asked about again" {
   }) fails
 
   expect asked.sorted() == edges
+}
+
+// A merge sort of 2^13 ends needs up to 13 comparisons for each. This allows a few more for its
+// short runs and for the numbering, but not a second sort.
+test "cover compares nodes about as often as one sort of the ends" (seed: u64, kind: Kind) {
+  var rng = random.new(seed), comparisons = 0
+  edges = List<(Int, Int)>.filled_by(1 << 12, _ => (rng.below(1 << 13), rng.below(1 << 13)))
+  _ = euler.cover(
+    edges,
+    kind,
+    edge => edge,
+    (a, b) => {
+      comparisons += 1
+      a < b
+    },
+  )
+
+  expect comparisons <= 20 * (1 << 13)
 }
