@@ -26,9 +26,13 @@ pub fn number_nodes<Edge, Node: Copy>(
     }
   }
 
+  // The numbers compare as the ends do, and each stands for the first end that has it.
+  claim if is_order { is_numbering(given, is_before, result.nodes, result.links) }
+
   var sorted = List<End<Node>>()
   for index, edge in edges {
-    invariant every at, end in sorted { end.position == at and identical(end.node, given[at]) }
+    invariant sorted.size == 2 * index and every at, end in sorted { end.position == at }
+    invariant every at, end in sorted { identical(end.node, given[at]) }
 
     (from, to) = ends(edge)
 
@@ -38,13 +42,47 @@ pub fn number_nodes<Edge, Node: Copy>(
     sorted.push(End { node: to, position: 2 * index + 1 })
   }
 
+  spec unsorted = sorted
+  prove unsorted.all_distinct(end => end.position)
+
   // The sort is stable, so of several equal nodes, the one that was mentioned first is kept.
   sorted.sort_with((a, b) => is_before(a.node, b.node))
 
+  prove every end in sorted {
+    end.position < given.size and identical(end.node, given[end.position])
+  }
+
+  prove if is_order {
+    every later, b in sorted {
+      every earlier, a in sorted {
+        if earlier < later {
+          is_before(a.node, b.node) or (not is_before(b.node, a.node) and a.position < b.position)
+        }
+      }
+    }
+  }
+
+  proof permutation_distinct(sorted, unsorted, end => end.position)
+  prove every later in 0..sorted.size {
+    every earlier in 0..later { sorted[earlier].position != sorted[later].position }
+  }
+
+  // For each number, the index in `sorted` of the end that it stands for.
+  spec var firsts: [Int] = []
   var nodes = List<Node>(), numbers = List<Size>.filled(sorted.size, 0)
   for _at, end in sorted {
     invariant every node in nodes {
       any done in sorted[.._at] { identical(done.node, node) }
+    }
+
+    invariant firsts.size == nodes.size and every number, first in firsts {
+      0 <= first < _at
+        and identical(nodes[number], sorted[first].node)
+        and numbers[sorted[first].position] == number
+    }
+
+    invariant every at in 0.._at {
+      numbers[sorted[at].position] < firsts.size and firsts[numbers[sorted[at].position]] <= at
     }
 
     invariant if is_order {
@@ -53,7 +91,11 @@ pub fn number_nodes<Edge, Node: Copy>(
       }
     }
 
-    if nodes.is_empty() or is_before(nodes[nodes.size - 1], end.node) { nodes.push(end.node) }
+    if nodes.is_empty() or is_before(nodes[nodes.size - 1], end.node) {
+      nodes.push(end.node)
+      spec firsts = firsts + [_at]
+    }
+
     numbers[end.position] = nodes.size - 1
   }
 
@@ -61,13 +103,38 @@ pub fn number_nodes<Edge, Node: Copy>(
     Link { from: numbers[2 * edge], to: numbers[2 * edge + 1] }
   })
 
+  prove every position in 0..given.size { number_at(links, position) == numbers[position] }
+  prove every position in 0..given.size {
+    any end in sorted { end.position == position }
+  }
+
+  prove if is_order {
+    every position, node in given { stands_for(nodes, numbers[position], node, is_before) }
+  }
+
+  prove if is_order { is_in_order(nodes, is_before) }
+  prove every node in nodes {
+    any each in given { identical(each, node) }
+  }
+
+  prove if is_order { compares_alike(given, is_before, links) }
+  prove if is_order {
+    every end in sorted {
+      sorted[firsts[numbers[end.position]]].position <= end.position
+    }
+  }
+
+  prove if is_order {
+    every end in sorted { is_named_by(given, nodes, links, end.position) }
+  }
+
   Numbering { nodes, links }
 }
 
 // The claims above are written in terms of these definitions, which are never compiled.
 
 // The node at each position.
-spec fn all_ends<Edge: Exact, Node: Exact>(
+pub spec fn all_ends<Edge: Exact, Node: Exact>(
   edges: [Edge],
   ends: fn(Edge) -> (Node, Node),
 ) -> [Node] {
@@ -78,6 +145,48 @@ spec fn all_ends<Edge: Exact, Node: Exact>(
 
   last = edges.last() else return []
   all_ends(edges[..edges.size - 1], ends) + [ends(last).0, ends(last).1]
+}
+
+// The number that an end has been given, or -1 if there's no such position.
+pub spec fn number_at(links: [Link], position: Int) -> Int {
+  if not 0 <= position < 2 * links.size { return -1 }
+  if position % 2 == 0 { links[position / 2].from } else { links[position / 2].to }
+}
+
+pub spec fn is_numbering<Node: Exact>(
+  given: [Node],
+  is_before: fn(Node, Node) -> Bool,
+  nodes: [Node],
+  links: [Link],
+) -> Bool {
+  given.size == 2 * links.size
+    and compares_alike(given, is_before, links)
+    and every position in 0..given.size { is_named_by(given, nodes, links, position) }
+}
+
+pub spec fn compares_alike<Node: Exact>(
+  given: [Node],
+  is_before: fn(Node, Node) -> Bool,
+  links: [Link],
+) -> Bool {
+  every one, a in given {
+    every other, b in given {
+      is_before(a, b) == (number_at(links, one) < number_at(links, other))
+    }
+  }
+}
+
+// Whether the node that an end's number stands for is that end, or an earlier one with its number.
+pub spec fn is_named_by<Node: Exact>(
+  given: [Node],
+  nodes: [Node],
+  links: [Link],
+  position: Int,
+) -> Bool {
+  number = number_at(links, position)
+  0 <= number < nodes.size and any earlier, node in given {
+    earlier <= position and number_at(links, earlier) == number and identical(node, nodes[number])
+  }
 }
 
 spec fn is_in_order<Node: Exact>(nodes: [Node], is_before: fn(Node, Node) -> Bool) -> Bool {
