@@ -4,8 +4,10 @@
 pub module
 
 import ./core/graph { Graph, Link, Move, Route, edge_of, is_forward }
-import ./core/numbering { number_nodes }
-import ./core/solution { Solution, solve }
+import ./core/numbering { Numbering, number_at, number_nodes }
+import ./core/promises { input_of, is_less }
+import ./core/solution { solve }
+import ./lemmas/answer { shows_route, shows_solution }
 
 // Whether the edges are :directed, from their first end to their second, or :undirected.
 pub type Kind = graph.Kind
@@ -45,9 +47,17 @@ pub fn cover<Edge: Copy, Node: Copy>(
   ends: fn(Edge) -> (Node, Node),
   is_before: fn(Node, Node) -> Bool,
 ) -> Cover<Edge, Node> {
-  numbering = number_nodes(edges, ends, is_before)
-  numbered = Graph { kind, node_count: numbering.nodes.size, links: numbering.links }
-  cover_graph(edges, numbering.nodes, numbered)
+  spec input = input_of(edges, kind, ends)
+  spec is_order = is_strict_weak_order(input.ends, is_before)
+
+  // Every edge is travelled once, in a direction that it allows, and no trail jumps.
+  claim if is_order { promises.is_cover(input, is_before, result.trails) }
+
+  Numbering { nodes, links } = number_nodes(edges, ends, is_before)
+  numbered = Graph { kind, node_count: nodes.size, links }
+  found = cover_graph(edges, nodes, numbered)
+  proof if is_order { answer.is_a_cover(input, is_before, nodes, numbered, found) }
+  found
 }
 
 // The edge at this index is the first that has an end that isn't in 0..node_count.
@@ -67,13 +77,26 @@ pub fn cover_numbered<Edge: Copy>(
   node_count: Size,
   ends: fn(Edge) -> (Int, Int),
 ) -> Cover<Edge, Int> fails UnknownNode {
+  spec input = input_of(edges, kind, ends)
+
   // Edges are refused just when an end is out of range, and the first such end is named.
   claim succeeds == every edge in edges { is_in_range(ends(edge), node_count) }
   claim if fails error { is_first_unknown(edges, node_count, ends, error) }
 
-  links = checked_links(edges, node_count, ends)
+  // The rest is what `cover` claims.
+  claim if succeeds { promises.is_cover(input, is_less, result.trails) }
+
+  numbered = Graph { kind, node_count, links: checked_links(edges, node_count, ends) }
   nodes = List<Int>.filled_by(node_count, node => node)
-  cover_graph(edges, nodes, Graph { kind, node_count, links })
+  prove every position, end in input.ends { number_at(numbered.links, position) == end } by {
+    prove input.ends[2 * (position / 2)] == ends(edges[position / 2]).0
+    prove input.ends[2 * (position / 2) + 1] == ends(edges[position / 2]).1
+  }
+
+  prove answer.is_renaming(input, is_less, nodes, numbered)
+  found = cover_graph(edges, nodes, numbered)
+  proof answer.is_a_cover(input, is_less, nodes, numbered, found)
+  found
 }
 
 fn checked_links<Edge>(edges: [Edge], node_count: Size, ends: fn(Edge) -> (Int, Int)) -> List<Link>
@@ -151,41 +174,4 @@ spec fn is_first_unknown<Edge: Exact>(
   (every earlier in 0..error.index { is_in_range(ends(edges[earlier]), node_count) })
     and not 0 <= error.node < node_count
     and error.node == if 0 <= first < node_count { second } else { first }
-}
-
-// Whether a cover is a solution with each number replaced by the edge or node that it stands for.
-spec fn shows_solution<Edge: Copy, Node: Copy>(
-  edges: [Edge],
-  nodes: [Node],
-  solution: Solution,
-  shown: Cover<Edge, Node>,
-) -> Bool {
-  shown.trails.size == solution.routes.size
-    and (every at, route in solution.routes { shows_route(edges, nodes, route, shown.trails[at]) })
-    and shows_nodes(nodes, solution.unbalanced, shown.unbalanced)
-    and shows_nodes(nodes, solution.pieces, shown.pieces)
-}
-
-spec fn shows_route<Edge: Copy, Node: Copy>(
-  edges: [Edge],
-  nodes: [Node],
-  route: Route,
-  trail: Trail<Edge, Node>,
-) -> Bool {
-  is_at(nodes, route.start, trail.start)
-    and is_at(nodes, route.end, trail.end)
-    and trail.is_closed == (route.start == route.end)
-    and trail.steps.size == route.moves.size
-    and every at, step in trail.steps {
-      route.moves[at] == 2 * step.index + Int(step.direction is :backward)
-        and is_at(edges, step.index, step.edge)
-    }
-}
-
-spec fn shows_nodes<Node: Copy>(nodes: [Node], numbers: [Size], shown: [Node]) -> Bool {
-  shown.size == numbers.size and every at, number in numbers { is_at(nodes, number, shown[at]) }
-}
-
-spec fn is_at<Item: Exact>(items: [Item], index: Int, item: Item) -> Bool {
-  0 <= index < items.size and identical(items[index], item)
 }

@@ -1,5 +1,6 @@
 // Gives numbers to nodes that can only be compared.
 import ./graph { Link }
+import ./promises { all_ends }
 
 // `nodes` has each different node once, in order, and a node's number is its index there.
 pub data Numbering<Node> { nodes: List<Node>, links: List<Link> }
@@ -132,20 +133,6 @@ pub fn number_nodes<Edge, Node: Copy>(
 }
 
 // The claims above are written in terms of these definitions, which are never compiled.
-
-// The node at each position.
-pub spec fn all_ends<Edge: Exact, Node: Exact>(
-  edges: [Edge],
-  ends: fn(Edge) -> (Node, Node),
-) -> [Node] {
-  claim result.size == 2 * edges.size
-  claim every index, edge in edges {
-    identical(result[2 * index], ends(edge).0) and identical(result[2 * index + 1], ends(edge).1)
-  }
-
-  last = edges.last() else return []
-  all_ends(edges[..edges.size - 1], ends) + [ends(last).0, ends(last).1]
-}
 
 // The number that an end has been given, or -1 if there's no such position.
 pub spec fn number_at(links: [Link], position: Int) -> Int {

@@ -1,0 +1,111 @@
+// What the words of SPEC.md mean for the caller's own edges and nodes. The claims of `cover` and
+// `cover_numbered` are written in these terms, which are never compiled and call none of the code.
+import ../euler { Kind, Step, Trail }
+
+// What a caller gave. The ends of edge e are at 2 * e and 2 * e + 1 in `ends`.
+pub spec data Input<Edge: Copy, Node: Copy> { edges: List<Edge>, kind: Kind, ends: List<Node> }
+  where ends.size == 2 * edges.size
+
+pub spec fn input_of<Edge: Copy, Node: Copy>(
+  edges: [Edge],
+  kind: Kind,
+  ends: fn(Edge) -> (Node, Node),
+) -> Input<Edge, Node> {
+  Input { edges, kind, ends: all_ends(edges, ends) }
+}
+
+// Both ends of each edge in turn.
+pub spec fn all_ends<Edge: Exact, Node: Copy>(
+  edges: [Edge],
+  ends: fn(Edge) -> (Node, Node),
+) -> [Node] {
+  claim result.size == 2 * edges.size
+  claim every index, edge in edges {
+    identical(result[2 * index], ends(edge).0) and identical(result[2 * index + 1], ends(edge).1)
+  }
+
+  last = edges.last() else return []
+  all_ends(edges[..edges.size - 1], ends) + [ends(last).0, ends(last).1]
+}
+
+// The order of numbered nodes.
+pub spec fn is_less(a: Int, b: Int) -> Bool { a < b }
+
+pub spec fn is_same<Node: Copy>(a: Node, b: Node, is_before: fn(Node, Node) -> Bool) -> Bool {
+  not is_before(a, b) and not is_before(b, a)
+}
+
+// Whether a value is one of the ends that the caller gave.
+pub spec fn is_end<Edge: Copy, Node: Copy>(input: Input<Edge, Node>, node: Node) -> Bool {
+  any end in input.ends { identical(end, node) }
+}
+
+// Whether a step has the caller's edge at its index, in a direction that this kind of graph allows.
+pub spec fn is_step<Edge: Copy, Node: Copy>(
+  input: Input<Edge, Node>,
+  kind: Kind,
+  step: Step<Edge>,
+) -> Bool {
+  step.index < input.edges.size
+    and identical(step.edge, input.edges[step.index])
+    and (kind is :undirected or step.direction is :forward)
+}
+
+// The node that a step leaves.
+pub spec fn origin<Edge: Copy, Node: Copy>(input: Input<Edge, Node>, step: Step<Edge>) -> Node {
+  require step.index < input.edges.size
+
+  input.ends[if step.direction is :forward { 2 * step.index } else { 2 * step.index + 1 }]
+}
+
+// The node that a step arrives at.
+pub spec fn target<Edge: Copy, Node: Copy>(input: Input<Edge, Node>, step: Step<Edge>) -> Node {
+  require step.index < input.edges.size
+
+  input.ends[if step.direction is :forward { 2 * step.index + 1 } else { 2 * step.index }]
+}
+
+// Whether some steps lead from start to end, each beginning where the one before it ended.
+pub spec fn leads<Edge: Copy, Node: Copy>(
+  input: Input<Edge, Node>,
+  is_before: fn(Node, Node) -> Bool,
+  kind: Kind,
+  start: Node,
+  steps: [Step<Edge>],
+  end: Node,
+) -> Bool {
+  if steps.size == 0 { return is_same(start, end, is_before) }
+  (every step in steps { is_step(input, kind, step) })
+    and is_same(start, origin(input, steps[0]), is_before)
+    and is_same(target(input, steps[steps.size - 1]), end, is_before)
+    and every at in 1..steps.size {
+      is_same(target(input, steps[at - 1]), origin(input, steps[at]), is_before)
+    }
+}
+
+pub spec fn is_trail<Edge: Copy, Node: Copy>(
+  input: Input<Edge, Node>,
+  is_before: fn(Node, Node) -> Bool,
+  trail: Trail<Edge, Node>,
+) -> Bool {
+  trail.steps.size > 0
+    and is_end(input, trail.start)
+    and is_end(input, trail.end)
+    and leads(input, is_before, input.kind, trail.start, trail.steps, trail.end)
+    and trail.is_closed == is_same(trail.start, trail.end, is_before)
+}
+
+// How many times the edge at an index is travelled, in either direction.
+pub spec fn times<Edge: Copy, Node: Copy>(trails: [Trail<Edge, Node>], index: Int) -> Int {
+  trails.sum(trail => trail.steps.count(step => step.index == index))
+}
+
+// Whether some trails are all unbroken, and together travel every edge exactly once.
+pub spec fn is_cover<Edge: Copy, Node: Copy>(
+  input: Input<Edge, Node>,
+  is_before: fn(Node, Node) -> Bool,
+  trails: [Trail<Edge, Node>],
+) -> Bool {
+  (every trail in trails { is_trail(input, is_before, trail) })
+    and every index in 0..input.edges.size { times(trails, index) == 1 }
+}

@@ -1,0 +1,128 @@
+// What's true of a numbered graph's solution is true of it in the caller's own edges and nodes.
+import ../core/graph { Graph, Route }
+import ../core/numbering { is_named_by }
+import ../core/promises { Input, is_end, is_step }
+import ../core/rules { head, tail }
+import ../core/solution { Solution, solve }
+import ../euler { Cover, Step, Trail }
+import ./numbers { are_moves_of, is_copy, number_of }
+
+// Whether a graph is the input in numbers, and `nodes` has the end that each number stands for.
+pub spec fn is_renaming<Edge: Copy, Node: Copy>(
+  input: Input<Edge, Node>,
+  is_before: fn(Node, Node) -> Bool,
+  nodes: [Node],
+  graph: Graph,
+) -> Bool {
+  is_copy(input, is_before, graph) and every position in 0..input.ends.size {
+    is_named_by(input.ends, nodes, graph.links, position)
+  }
+}
+
+// Whether a cover is a solution with each number replaced by the edge or node that it stands for.
+pub spec fn shows_solution<Edge: Copy, Node: Copy>(
+  edges: [Edge],
+  nodes: [Node],
+  solution: Solution,
+  shown: Cover<Edge, Node>,
+) -> Bool {
+  shown.trails.size == solution.routes.size
+    and (every at, route in solution.routes { shows_route(edges, nodes, route, shown.trails[at]) })
+    and shows_nodes(nodes, solution.unbalanced, shown.unbalanced)
+    and shows_nodes(nodes, solution.pieces, shown.pieces)
+}
+
+pub spec fn shows_route<Edge: Copy, Node: Copy>(
+  edges: [Edge],
+  nodes: [Node],
+  route: Route,
+  trail: Trail<Edge, Node>,
+) -> Bool {
+  is_at(nodes, route.start, trail.start)
+    and is_at(nodes, route.end, trail.end)
+    and trail.is_closed == (route.start == route.end)
+    and trail.steps.size == route.moves.size
+    and every at, step in trail.steps {
+      route.moves[at] == 2 * step.index + Int(step.direction is :backward)
+        and is_at(edges, step.index, step.edge)
+    }
+}
+
+pub spec fn shows_nodes<Node: Copy>(nodes: [Node], numbers: [Size], shown: [Node]) -> Bool {
+  shown.size == numbers.size and every at, number in numbers { is_at(nodes, number, shown[at]) }
+}
+
+spec fn is_at<Item: Exact>(items: [Item], index: Int, item: Item) -> Bool {
+  0 <= index < items.size and identical(items[index], item)
+}
+
+pub proof fn is_a_cover<Edge: Copy, Node: Copy>(
+  input: Input<Edge, Node>,
+  is_before: fn(Node, Node) -> Bool,
+  nodes: [Node],
+  graph: Graph,
+  shown: Cover<Edge, Node>,
+) {
+  require is_renaming(input, is_before, nodes, graph),
+    shows_solution(input.edges, nodes, solve(graph), shown)
+  claim promises.is_cover(input, is_before, shown.trails)
+
+  routes = solve(graph).routes
+  prove every at, trail in shown.trails { promises.is_trail(input, is_before, trail) } by {
+    shown_route_is_a_trail(input, is_before, nodes, graph, routes[at], trail)
+  }
+
+  prove every at, trail in shown.trails { are_moves_of(routes[at].moves, trail.steps) }
+  prove every index in 0..input.edges.size { promises.times(shown.trails, index) == 1 } by {
+    numbers.trails_count_as_routes_do(shown.trails, routes, index)
+  }
+}
+
+// The node that's shown for an end's number is an end, and has that number.
+pub proof fn shown_node_has_its_number<Edge: Copy, Node: Copy>(
+  input: Input<Edge, Node>,
+  is_before: fn(Node, Node) -> Bool,
+  nodes: [Node],
+  graph: Graph,
+  position: Int,
+) {
+  require is_renaming(input, is_before, nodes, graph), 0 <= position < input.ends.size
+
+  spec number = tail(graph, position)
+  claim 0 <= number < nodes.size
+    and is_end(input, nodes[number])
+    and number_of(input, graph, nodes[number]) == number
+
+  prove is_named_by(input.ends, nodes, graph.links, position)
+  prove every at, end in input.ends { number_of(input, graph, end) == tail(graph, at) } by {
+    numbers.end_has_its_number(input, is_before, graph, at)
+  }
+}
+
+proof fn shown_route_is_a_trail<Edge: Copy, Node: Copy>(
+  input: Input<Edge, Node>,
+  is_before: fn(Node, Node) -> Bool,
+  nodes: [Node],
+  graph: Graph,
+  route: Route,
+  trail: Trail<Edge, Node>,
+) {
+  require is_renaming(input, is_before, nodes, graph),
+    rules.is_trail(graph, route),
+    shows_route(input.edges, nodes, route, trail)
+  claim promises.is_trail(input, is_before, trail)
+
+  last = route.moves[route.moves.size - 1]
+  shown_node_has_its_number(input, is_before, nodes, graph, route.moves[0])
+  shown_node_has_its_number(
+    input,
+    is_before,
+    nodes,
+    graph,
+    if last % 2 == 0 { last + 1 } else { last - 1 },
+  )
+  numbers.ends_compare_by_number(input, is_before, graph, trail.start, trail.end)
+  numbers.steps_lead_as_moves_do(
+    input, is_before, graph, input.kind, trail.start, trail.steps, route.moves, trail.end,
+  )
+}
