@@ -53,10 +53,23 @@ pub fn cover<Edge: Copy, Node: Copy>(
   // Every edge is travelled once, in a direction that it allows, and no trail jumps.
   claim if is_order { promises.is_cover(input, is_before, result.trails) }
 
+  // No cover has fewer trails, and if a single circuit exists, that's the result.
+  claim if is_order {
+    promises.no_cover_has_fewer(input, is_before, result.trails.size)
+  }
+
+  claim if is_order {
+    result.is_circuit() == promises.has_circuit(input, is_before)
+  }
+
   Numbering { nodes, links } = number_nodes(edges, ends, is_before)
   numbered = Graph { kind, node_count: nodes.size, links }
   found = cover_graph(edges, nodes, numbered)
-  proof if is_order { answer.is_a_cover(input, is_before, nodes, numbered, found) }
+  proof if is_order {
+    answer.is_a_cover(input, is_before, nodes, numbered, found)
+    answer.has_the_fewest_trails(input, is_before, nodes, numbered, found)
+  }
+
   found
 }
 
@@ -85,6 +98,11 @@ pub fn cover_numbered<Edge: Copy>(
 
   // The rest is what `cover` claims.
   claim if succeeds { promises.is_cover(input, is_less, result.trails) }
+  claim if succeeds {
+    promises.no_cover_has_fewer(input, is_less, result.trails.size)
+  }
+
+  claim if succeeds { result.is_circuit() == promises.has_circuit(input, is_less) }
 
   numbered = Graph { kind, node_count, links: checked_links(edges, node_count, ends) }
   nodes = List<Int>.filled_by(node_count, node => node)
@@ -96,6 +114,7 @@ pub fn cover_numbered<Edge: Copy>(
   prove answer.is_renaming(input, is_less, nodes, numbered)
   found = cover_graph(edges, nodes, numbered)
   proof answer.is_a_cover(input, is_less, nodes, numbered, found)
+  proof answer.has_the_fewest_trails(input, is_less, nodes, numbered, found)
   found
 }
 

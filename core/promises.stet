@@ -109,3 +109,22 @@ pub spec fn is_cover<Edge: Copy, Node: Copy>(
   (every trail in trails { is_trail(input, is_before, trail) })
     and every index in 0..input.edges.size { times(trails, index) == 1 }
 }
+
+pub spec fn no_cover_has_fewer<Edge: Copy, Node: Copy>(
+  input: Input<Edge, Node>,
+  is_before: fn(Node, Node) -> Bool,
+  count: Int,
+) -> Bool {
+  every other: List<Trail<Edge, Node>> {
+    if is_cover(input, is_before, other) { other.size >= count }
+  }
+}
+
+pub spec fn has_circuit<Edge: Copy, Node: Copy>(
+  input: Input<Edge, Node>,
+  is_before: fn(Node, Node) -> Bool,
+) -> Bool {
+  any trails: List<Trail<Edge, Node>> {
+    is_cover(input, is_before, trails) and trails.size == 1 and trails[0].is_closed
+  }
+}

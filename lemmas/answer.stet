@@ -78,6 +78,31 @@ pub proof fn is_a_cover<Edge: Copy, Node: Copy>(
   }
 }
 
+pub proof fn has_the_fewest_trails<Edge: Copy, Node: Copy>(
+  input: Input<Edge, Node>,
+  is_before: fn(Node, Node) -> Bool,
+  nodes: [Node],
+  graph: Graph,
+  shown: Cover<Edge, Node>,
+) {
+  require is_renaming(input, is_before, nodes, graph),
+    shows_solution(input.edges, nodes, solve(graph), shown)
+  claim promises.no_cover_has_fewer(input, is_before, shown.trails.size)
+  claim shown.is_circuit() == promises.has_circuit(input, is_before)
+
+  is_a_cover(input, is_before, nodes, graph, shown)
+
+  // Any rival is a cover of the numbered graph too, where it can't do better.
+  prove every other: List<Trail<Edge, Node>> {
+    if promises.is_cover(input, is_before, other) {
+      other.size >= shown.trails.size
+        and (shown.is_circuit() or other.size != 1 or not other[0].is_closed)
+    }
+  } by {
+    numbers.cover_in_numbers(input, is_before, graph, other)
+  }
+}
+
 // The node that's shown for an end's number is an end, and has that number.
 pub proof fn shown_node_has_its_number<Edge: Copy, Node: Copy>(
   input: Input<Edge, Node>,

@@ -24,6 +24,8 @@ pub spec fn number_of<Edge: Copy, Node: Copy>(
 ) -> Int {
   opaque
 
+  claim -1 <= result < graph.node_count
+
   number_at(graph.links, input.ends.find_where(end => identical(end, node)) else -1)
 }
 
@@ -148,4 +150,62 @@ proof fn steps_count_as_moves_do<Edge: Copy>(steps: [Step<Edge>], moves: [Size],
   if steps.size > 0 {
     steps_count_as_moves_do(steps[..steps.size - 1], moves[..steps.size - 1], index)
   }
+}
+
+// Any cover of the caller's edges has a match among the covers of the graph.
+pub proof fn cover_in_numbers<Edge: Copy, Node: Copy>(
+  input: Input<Edge, Node>,
+  is_before: fn(Node, Node) -> Bool,
+  graph: Graph,
+  trails: List<Trail<Edge, Node>>,
+) {
+  require is_copy(input, is_before, graph), promises.is_cover(input, is_before, trails)
+  claim any routes: List<Route> { rules.is_cover(graph, routes) and routes.size == trails.size }
+  claim if trails.size == 1 and trails[0].is_closed { rules.has_circuit(graph) }
+
+  routes = trails.map(trail => route_of(input, graph, trail))
+  prove every at, trail in trails {
+    rules.is_trail(graph, routes[at])
+      and are_moves_of(routes[at].moves, trail.steps)
+      and trail.is_closed == (routes[at].start == routes[at].end)
+  } by {
+    trail_in_numbers(input, is_before, graph, trail)
+  }
+
+  prove every index in 0..graph.links.size { rules.total_times(routes, index) == 1 } by {
+    trails_count_as_routes_do(trails, routes, index)
+  }
+
+  prove rules.is_cover(graph, routes)
+}
+
+spec fn route_of<Edge: Copy, Node: Copy>(
+  input: Input<Edge, Node>,
+  graph: Graph,
+  trail: Trail<Edge, Node>,
+) -> Route {
+  Route {
+    start: Size.of(number_of(input, graph, trail.start)) else 0,
+    end: Size.of(number_of(input, graph, trail.end)) else 0,
+    moves: trail.steps.map(step => Size.of(move_of(step)) else 0),
+  }
+}
+
+proof fn trail_in_numbers<Edge: Copy, Node: Copy>(
+  input: Input<Edge, Node>,
+  is_before: fn(Node, Node) -> Bool,
+  graph: Graph,
+  trail: Trail<Edge, Node>,
+) {
+  require is_copy(input, is_before, graph), promises.is_trail(input, is_before, trail)
+
+  spec route = route_of(input, graph, trail)
+  claim rules.is_trail(graph, route) and are_moves_of(route.moves, trail.steps)
+  claim trail.is_closed == (route.start == route.end)
+
+  prove are_moves_of(route.moves, trail.steps)
+  ends_compare_by_number(input, is_before, graph, trail.start, trail.end)
+  steps_lead_as_moves_do(
+    input, is_before, graph, input.kind, trail.start, trail.steps, route.moves, trail.end,
+  )
 }
