@@ -8,6 +8,7 @@ import ./core/numbering { Numbering, number_at, number_nodes }
 import ./core/promises { input_of, is_less }
 import ./core/solution { solve }
 import ./lemmas/answer { shows_route, shows_solution }
+import ./lemmas/report
 
 // Whether the edges are :directed, from their first end to their second, or :undirected.
 pub type Kind = graph.Kind
@@ -68,6 +69,8 @@ pub fn cover<Edge: Copy, Node: Copy>(
   proof if is_order {
     answer.is_a_cover(input, is_before, nodes, numbered, found)
     answer.has_the_fewest_trails(input, is_before, nodes, numbered, found)
+    report.names_unbalanced(input, is_before, nodes, numbered, found)
+    report.names_pieces(input, is_before, nodes, numbered, found)
   }
 
   found
@@ -103,6 +106,11 @@ pub fn cover_numbered<Edge: Copy>(
   }
 
   claim if succeeds { result.is_circuit() == promises.has_circuit(input, is_less) }
+  claim if succeeds { promises.names_unbalanced(input, is_less, result.unbalanced) }
+  claim if succeeds { promises.names_pieces(input, is_less, result.pieces) }
+  claim if succeeds {
+    promises.is_silent(result) == (result.is_circuit() or edges.is_empty())
+  }
 
   numbered = Graph { kind, node_count, links: checked_links(edges, node_count, ends) }
   nodes = List<Int>.filled_by(node_count, node => node)
@@ -115,6 +123,8 @@ pub fn cover_numbered<Edge: Copy>(
   found = cover_graph(edges, nodes, numbered)
   proof answer.is_a_cover(input, is_less, nodes, numbered, found)
   proof answer.has_the_fewest_trails(input, is_less, nodes, numbered, found)
+  proof report.names_unbalanced(input, is_less, nodes, numbered, found)
+  proof report.names_pieces(input, is_less, nodes, numbered, found)
   found
 }
 

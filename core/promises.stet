@@ -1,6 +1,6 @@
 // What the words of SPEC.md mean for the caller's own edges and nodes. The claims of `cover` and
 // `cover_numbered` are written in these terms, which are never compiled and call none of the code.
-import ../euler { Kind, Step, Trail }
+import ../euler { Cover, Kind, Step, Trail }
 
 // What a caller gave. The ends of edge e are at 2 * e and 2 * e + 1 in `ends`.
 pub spec data Input<Edge: Copy, Node: Copy> { edges: List<Edge>, kind: Kind, ends: List<Node> }
@@ -127,4 +127,99 @@ pub spec fn has_circuit<Edge: Copy, Node: Copy>(
   any trails: List<Trail<Edge, Node>> {
     is_cover(input, is_before, trails) and trails.size == 1 and trails[0].is_closed
   }
+}
+
+pub spec fn is_rising<Node: Copy>(nodes: [Node], is_before: fn(Node, Node) -> Bool) -> Bool {
+  every later in 0..nodes.size {
+    every earlier in 0..later { is_before(nodes[earlier], nodes[later]) }
+  }
+}
+
+// Whether a node has odd degree, or unequal incoming and outgoing edges if directed.
+pub spec fn is_unbalanced<Edge: Copy, Node: Copy>(
+  input: Input<Edge, Node>,
+  is_before: fn(Node, Node) -> Bool,
+  node: Node,
+) -> Bool {
+  indexes = range_list(0, input.edges.size)
+  outgoing = indexes.count(index => is_same(input.ends[2 * index], node, is_before))
+  incoming = indexes.count(index => is_same(input.ends[2 * index + 1], node, is_before))
+  if input.kind is :directed { outgoing != incoming } else { (outgoing + incoming) % 2 == 1 }
+}
+
+// Whether a list has each unbalanced node once, in order, and nothing else.
+pub spec fn names_unbalanced<Edge: Copy, Node: Copy>(
+  input: Input<Edge, Node>,
+  is_before: fn(Node, Node) -> Bool,
+  nodes: [Node],
+) -> Bool {
+  is_rising(nodes, is_before)
+    and (every node in nodes {
+      is_end(input, node) and is_unbalanced(input, is_before, node)
+    })
+    and every end in input.ends {
+      if is_unbalanced(input, is_before, end) {
+        any node in nodes { is_same(node, end, is_before) }
+      }
+    }
+}
+
+pub spec data Path<Edge: Copy> { steps: List<Step<Edge>> }
+
+// Whether edges lead from one node to another, if their directions are ignored.
+pub spec fn is_linked<Edge: Copy, Node: Copy>(
+  input: Input<Edge, Node>,
+  is_before: fn(Node, Node) -> Bool,
+  from: Node,
+  to: Node,
+) -> Bool {
+  opaque
+
+  any path: Path<Edge> { leads(input, is_before, :undirected, from, path.steps, to) }
+}
+
+// Whether every edge can be reached from one of these nodes, if directions are ignored.
+pub spec fn reaches_every_edge<Edge: Copy, Node: Copy>(
+  input: Input<Edge, Node>,
+  is_before: fn(Node, Node) -> Bool,
+  nodes: [Node],
+) -> Bool {
+  every index in 0..input.edges.size {
+    any node in nodes { is_linked(input, is_before, node, input.ends[2 * index]) }
+  }
+}
+
+pub spec fn is_connected<Edge: Copy, Node: Copy>(
+  input: Input<Edge, Node>,
+  is_before: fn(Node, Node) -> Bool,
+) -> Bool {
+  input.edges.size == 0 or any hub in input.ends { reaches_every_edge(input, is_before, [hub]) }
+}
+
+pub spec fn is_lowest_of_piece<Edge: Copy, Node: Copy>(
+  input: Input<Edge, Node>,
+  is_before: fn(Node, Node) -> Bool,
+  node: Node,
+) -> Bool {
+  is_end(input, node) and every end in input.ends {
+    if is_before(end, node) { not is_linked(input, is_before, end, node) }
+  }
+}
+
+// Whether a list has the lowest node of each piece, in order, or is empty if the edges are
+// connected.
+pub spec fn names_pieces<Edge: Copy, Node: Copy>(
+  input: Input<Edge, Node>,
+  is_before: fn(Node, Node) -> Bool,
+  nodes: [Node],
+) -> Bool {
+  if is_connected(input, is_before) { return nodes.size == 0 }
+  is_rising(nodes, is_before)
+    and (every node in nodes { is_lowest_of_piece(input, is_before, node) })
+    and reaches_every_edge(input, is_before, nodes)
+}
+
+// Whether a cover gives no reason for a missing circuit.
+pub spec fn is_silent<Edge: Copy, Node: Copy>(found: Cover<Edge, Node>) -> Bool {
+  found.unbalanced.is_empty() and found.pieces.is_empty()
 }

@@ -50,6 +50,18 @@ pub proof fn end_has_its_number<Edge: Copy, Node: Copy>(
   unfold number_of(input, graph, input.ends[position])
 }
 
+pub proof fn end_has_a_number<Edge: Copy, Node: Copy>(
+  input: Input<Edge, Node>,
+  is_before: fn(Node, Node) -> Bool,
+  graph: Graph,
+  node: Node,
+) {
+  require is_copy(input, is_before, graph), is_end(input, node)
+  claim number_of(input, graph, node) >= 0
+
+  unfold number_of(input, graph, node)
+}
+
 pub proof fn ends_compare_by_number<Edge: Copy, Node: Copy>(
   input: Input<Edge, Node>,
   is_before: fn(Node, Node) -> Bool,
