@@ -8,6 +8,7 @@ import ./core/numbering { Numbering, number_at, number_nodes }
 import ./core/promises { input_of, is_less }
 import ./core/solution { solve }
 import ./lemmas/answer { shows_route, shows_solution }
+import ./lemmas/names
 import ./lemmas/report
 
 // Whether the edges are :directed, from their first end to their second, or :undirected.
@@ -63,6 +64,9 @@ pub fn cover<Edge: Copy, Node: Copy>(
     result.is_circuit() == promises.has_circuit(input, is_before)
   }
 
+  // Of several values that are the same node, results have the one that the edges mention first.
+  claim if is_order { promises.uses_first_names(input, is_before, result) }
+
   Numbering { nodes, links } = number_nodes(edges, ends, is_before)
   numbered = Graph { kind, node_count: nodes.size, links }
   found = cover_graph(edges, nodes, numbered)
@@ -71,6 +75,7 @@ pub fn cover<Edge: Copy, Node: Copy>(
     answer.has_the_fewest_trails(input, is_before, nodes, numbered, found)
     report.names_unbalanced(input, is_before, nodes, numbered, found)
     report.names_pieces(input, is_before, nodes, numbered, found)
+    names.are_first(input, is_before, nodes, numbered, found)
   }
 
   found
@@ -99,7 +104,7 @@ pub fn cover_numbered<Edge: Copy>(
   claim succeeds == every edge in edges { is_in_range(ends(edge), node_count) }
   claim if fails error { is_first_unknown(edges, node_count, ends, error) }
 
-  // The rest is what `cover` claims.
+  // The rest are explained in `cover`.
   claim if succeeds { promises.is_cover(input, is_less, result.trails) }
   claim if succeeds {
     promises.no_cover_has_fewer(input, is_less, result.trails.size)

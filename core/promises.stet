@@ -223,3 +223,27 @@ pub spec fn names_pieces<Edge: Copy, Node: Copy>(
 pub spec fn is_silent<Edge: Copy, Node: Copy>(found: Cover<Edge, Node>) -> Bool {
   found.unbalanced.is_empty() and found.pieces.is_empty()
 }
+
+// Whether a value is the first of the caller's ends that are the same node as it.
+pub spec fn is_first_name<Edge: Copy, Node: Copy>(
+  input: Input<Edge, Node>,
+  is_before: fn(Node, Node) -> Bool,
+  node: Node,
+) -> Bool {
+  any position, end in input.ends {
+    identical(end, node)
+      and every earlier in 0..position { not is_same(input.ends[earlier], node, is_before) }
+  }
+}
+
+pub spec fn uses_first_names<Edge: Copy, Node: Copy>(
+  input: Input<Edge, Node>,
+  is_before: fn(Node, Node) -> Bool,
+  found: Cover<Edge, Node>,
+) -> Bool {
+  (every trail in found.trails {
+    is_first_name(input, is_before, trail.start) and is_first_name(input, is_before, trail.end)
+  })
+    and (every node in found.unbalanced { is_first_name(input, is_before, node) })
+    and every node in found.pieces { is_first_name(input, is_before, node) }
+}

@@ -78,11 +78,11 @@ pub proof fn names_pieces<Edge: Copy, Node: Copy>(
 }
 
 // Whether some edge has an end at this node.
-spec fn is_in_use(graph: Graph, node: Int) -> Bool {
+pub spec fn is_in_use(graph: Graph, node: Int) -> Bool {
   any link in graph.links { link.from == node or link.to == node }
 }
 
-proof fn unbalanced_node_is_in_use(graph: Graph, node: Int) {
+pub proof fn unbalanced_node_is_in_use(graph: Graph, node: Int) {
   claim if rules.is_unbalanced(graph, node) { is_in_use(graph, node) }
 }
 
