@@ -64,6 +64,16 @@ pub fn cover<Edge: Copy, Node: Copy>(
     result.is_circuit() == promises.has_circuit(input, is_before)
   }
 
+  // The report names just the unbalanced nodes, and the lowest of each piece if there are several.
+  claim if is_order {
+    promises.names_unbalanced(input, is_before, result.unbalanced)
+  }
+
+  claim if is_order { promises.names_pieces(input, is_before, result.pieces) }
+
+  // Nobody is left without both a circuit and a reason, or is given a reason that isn't one.
+  claim promises.is_silent(result) == (result.is_circuit() or edges.is_empty())
+
   // Of several values that are the same node, results have the one that the edges mention first.
   claim if is_order { promises.uses_first_names(input, is_before, result) }
 

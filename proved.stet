@@ -1,0 +1,73 @@
+// Generic code is only proved for the types that it's given. These calls have the claims of `cover`
+// and `cover_numbered` proved for the kinds of node that callers use, with any `ends` and any
+// order. This file has no `pub module` line, so callers can't import it.
+import ./euler { Cover, Kind, UnknownNode }
+
+pub data Edge { label: Text, weight: F64 }
+pub data Point { x: F64, y: F64 }
+
+pub fn cover_ints(
+  edges: [Edge],
+  kind: Kind,
+  ends: fn(Edge) -> (Int, Int),
+  is_before: fn(Int, Int) -> Bool,
+) -> Cover<Edge, Int> {
+  euler.cover(edges, kind, ends, is_before)
+}
+
+pub fn cover_texts(
+  edges: [Edge],
+  kind: Kind,
+  ends: fn(Edge) -> (Text, Text),
+  is_before: fn(Text, Text) -> Bool,
+) -> Cover<Edge, Text> {
+  euler.cover(edges, kind, ends, is_before)
+}
+
+pub fn cover_points(
+  edges: [Edge],
+  kind: Kind,
+  ends: fn(Edge) -> (Point, Point),
+  is_before: fn(Point, Point) -> Bool,
+) -> Cover<Edge, Point> {
+  euler.cover(edges, kind, ends, is_before)
+}
+
+// The nodes borrow from the edges, as in README.md.
+pub fn cover_fragments(
+  edges: [Text],
+  kind: Kind,
+  ends: fn(Text) -> (Str, Str),
+  is_before: fn(Str, Str) -> Bool,
+) -> Cover<Text, Str> {
+  euler.cover(edges, kind, ends, is_before)
+}
+
+pub fn cover_numbers(
+  edges: [Edge],
+  kind: Kind,
+  node_count: Size,
+  ends: fn(Edge) -> (Int, Int),
+) -> Cover<Edge, Int> fails UnknownNode {
+  euler.cover_numbered(edges, kind, node_count, ends)
+}
+
+// A caller's own functions may panic or never return, so these two pass ones that can't.
+
+pub fn numbered_pairs_return(
+  edges: [(Int, Int)],
+  kind: Kind,
+  node_count: Size,
+) -> Cover<(Int, Int), Int> fails UnknownNode {
+  claim terminates
+  claim never panics
+
+  euler.cover_numbered(edges, kind, node_count, edge => edge)
+}
+
+pub fn compared_pairs_return(edges: [(Int, Int)], kind: Kind) -> Cover<(Int, Int), Int> {
+  claim terminates
+  claim never panics
+
+  euler.cover(edges, kind, edge => edge, (a, b) => a < b)
+}
