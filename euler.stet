@@ -55,6 +55,9 @@ pub fn cover<Edge: Copy, Node: Copy>(
   // Every edge is travelled once, in a direction that it allows, and no trail jumps.
   claim if is_order { promises.is_cover(input, is_before, result.trails) }
 
+  // A faulty order may join or split nodes, but can't lose, repeat or reverse an edge.
+  claim promises.has_each_edge_once(input, result.trails)
+
   // No cover has fewer trails, and if a single circuit exists, that's the result.
   claim if is_order {
     promises.no_cover_has_fewer(input, is_before, result.trails.size)
@@ -80,6 +83,7 @@ pub fn cover<Edge: Copy, Node: Copy>(
   Numbering { nodes, links } = number_nodes(edges, ends, is_before)
   numbered = Graph { kind, node_count: nodes.size, links }
   found = cover_graph(edges, nodes, numbered)
+  proof answer.keeps_each_edge(input, nodes, numbered, found)
   proof if is_order {
     answer.is_a_cover(input, is_before, nodes, numbered, found)
     answer.has_the_fewest_trails(input, is_before, nodes, numbered, found)

@@ -100,6 +100,16 @@ pub spec fn times<Edge: Copy, Node: Copy>(trails: [Trail<Edge, Node>], index: In
   trails.sum(trail => trail.steps.count(step => step.index == index))
 }
 
+// Whether some trails together travel every edge exactly once, in a direction that it allows.
+pub spec fn has_each_edge_once<Edge: Copy, Node: Copy>(
+  input: Input<Edge, Node>,
+  trails: [Trail<Edge, Node>],
+) -> Bool {
+  (every trail in trails {
+    every step in trail.steps { is_step(input, input.kind, step) }
+  }) and every index in 0..input.edges.size { times(trails, index) == 1 }
+}
+
 // Whether some trails are all unbroken, and together travel every edge exactly once.
 pub spec fn is_cover<Edge: Copy, Node: Copy>(
   input: Input<Edge, Node>,

@@ -56,6 +56,30 @@ spec fn is_at<Item: Exact>(items: [Item], index: Int, item: Item) -> Bool {
   0 <= index < items.size and identical(items[index], item)
 }
 
+pub proof fn keeps_each_edge<Edge: Copy, Node: Copy>(
+  input: Input<Edge, Node>,
+  nodes: [Node],
+  graph: Graph,
+  shown: Cover<Edge, Node>,
+) {
+  require graph.kind == input.kind,
+    graph.links.size == input.edges.size,
+    shows_solution(input.edges, nodes, solve(graph), shown)
+  claim promises.has_each_edge_once(input, shown.trails)
+
+  routes = solve(graph).routes
+  prove every at, trail in shown.trails { are_moves_of(routes[at].moves, trail.steps) }
+  prove every at, trail in shown.trails {
+    every step in trail.steps { is_step(input, input.kind, step) }
+  } by {
+    prove rules.is_trail(graph, routes[at])
+  }
+
+  prove every index in 0..input.edges.size { promises.times(shown.trails, index) == 1 } by {
+    numbers.trails_count_as_routes_do(shown.trails, routes, index)
+  }
+}
+
 pub proof fn is_a_cover<Edge: Copy, Node: Copy>(
   input: Input<Edge, Node>,
   is_before: fn(Node, Node) -> Bool,
@@ -72,10 +96,7 @@ pub proof fn is_a_cover<Edge: Copy, Node: Copy>(
     shown_route_is_a_trail(input, is_before, nodes, graph, routes[at], trail)
   }
 
-  prove every at, trail in shown.trails { are_moves_of(routes[at].moves, trail.steps) }
-  prove every index in 0..input.edges.size { promises.times(shown.trails, index) == 1 } by {
-    numbers.trails_count_as_routes_do(shown.trails, routes, index)
-  }
+  keeps_each_edge(input, nodes, graph, shown)
 }
 
 pub proof fn has_the_fewest_trails<Edge: Copy, Node: Copy>(
