@@ -4,7 +4,7 @@
 pub module
 
 import ./core/graph { Graph, Link, Move, Route, edge_of, is_forward }
-import ./core/numbering { Numbering, number_at, number_nodes }
+import ./core/numbering { Numbering, number_nodes }
 import ./core/promises { input_of, is_less }
 import ./core/solution { solve }
 import ./lemmas/answer { shows_route, shows_solution }
@@ -133,11 +133,8 @@ pub fn cover_numbered<Edge: Copy>(
 
   numbered = Graph { kind, node_count, links: checked_links(edges, node_count, ends) }
   nodes = List<Int>.filled_by(node_count, node => node)
-  prove every position, end in input.ends { number_at(numbered.links, position) == end } by {
-    prove input.ends[2 * (position / 2)] == ends(edges[position / 2]).0
-    prove input.ends[2 * (position / 2) + 1] == ends(edges[position / 2]).1
-  }
 
+  // Each node is its own number, so the lemmas about `cover` apply.
   prove answer.is_renaming(input, is_less, nodes, numbered)
   found = cover_graph(edges, nodes, numbered)
   proof answer.is_a_cover(input, is_less, nodes, numbered, found)

@@ -44,11 +44,11 @@ pub fn number_nodes<Edge, Node: Copy>(
   }
 
   spec unsorted = sorted
-  prove unsorted.all_distinct(end => end.position)
 
   // The sort is stable, so of several equal nodes, the one that was mentioned first is kept.
   sorted.sort_with((a, b) => is_before(a.node, b.node))
 
+  // So the ends are in the order of their nodes, and then of their positions.
   prove every end in sorted {
     end.position < given.size and identical(end.node, given[end.position])
   }
@@ -63,10 +63,8 @@ pub fn number_nodes<Edge, Node: Copy>(
     }
   }
 
+  // No two ends have the same position, so a number that's been given is never overwritten.
   proof permutation_distinct(sorted, unsorted, end => end.position)
-  prove every later in 0..sorted.size {
-    every earlier in 0..later { sorted[earlier].position != sorted[later].position }
-  }
 
   // For each number, the index in `sorted` of the end that it stands for.
   spec var firsts: [Int] = []
@@ -86,6 +84,7 @@ pub fn number_nodes<Edge, Node: Copy>(
       numbers[sorted[at].position] < firsts.size and firsts[numbers[sorted[at].position]] <= at
     }
 
+    invariant if is_order { is_in_order(nodes, is_before) }
     invariant if is_order {
       every done in sorted[.._at] {
         stands_for(nodes, numbers[done.position], done.node, is_before)
@@ -104,6 +103,7 @@ pub fn number_nodes<Edge, Node: Copy>(
     Link { from: numbers[2 * edge], to: numbers[2 * edge + 1] }
   })
 
+  // Every end has the number of a node that's the same as it, and those nodes are in order.
   prove every position in 0..given.size { number_at(links, position) == numbers[position] }
   prove every position in 0..given.size {
     any end in sorted { end.position == position }
@@ -113,12 +113,9 @@ pub fn number_nodes<Edge, Node: Copy>(
     every position, node in given { stands_for(nodes, numbers[position], node, is_before) }
   }
 
-  prove if is_order { is_in_order(nodes, is_before) }
-  prove every node in nodes {
-    any each in given { identical(each, node) }
-  }
+  proof if is_order { ordered_nodes_compare_alike(given, is_before, nodes, links) }
 
-  prove if is_order { compares_alike(given, is_before, links) }
+  // Each number stands for the first end of its run, which has the lowest position.
   prove if is_order {
     every end in sorted {
       sorted[firsts[numbers[end.position]]].position <= end.position
@@ -189,4 +186,35 @@ spec fn stands_for<Node: Exact>(
   is_before: fn(Node, Node) -> Bool,
 ) -> Bool {
   number < nodes.size and not is_before(nodes[number], node) and not is_before(node, nodes[number])
+}
+
+proof fn ordered_nodes_compare_alike<Node: Exact>(
+  given: [Node],
+  is_before: fn(Node, Node) -> Bool,
+  nodes: [Node],
+  links: [Link],
+) {
+  require is_strict_weak_order(given, is_before), is_in_order(nodes, is_before)
+  require every node in nodes {
+    any each in given { identical(each, node) }
+  }
+
+  require every position, node in given {
+    Size.of(number_at(links, position)) is some(number)
+      and stands_for(nodes, number, node, is_before)
+  }
+
+  claim compares_alike(given, is_before, links)
+
+  prove every one, a in given {
+    every other, b in given {
+      is_before(a, b) == (number_at(links, one) < number_at(links, other))
+    }
+  } by {
+    // Each end is the same as the node that its number stands for, so it compares as that does.
+    x = nodes[number_at(links, one)]
+    y = nodes[number_at(links, other)]
+    prove is_before(a, b) == is_before(x, y)
+    prove is_before(x, y) == (number_at(links, one) < number_at(links, other))
+  }
 }

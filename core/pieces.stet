@@ -13,6 +13,7 @@ pub fn lowest_nodes(graph: Graph) -> List<Size> {
 
   var unused = Unused.new(graph, :undirected), lowest = List<Size>()
   for node in 0..graph.node_count {
+    // Each piece is used up whole, so an unused edge is in a new one.
     invariant is_sealed(graph, unused.is_used)
     invariant every passed in 0..node { is_spent(graph, unused.is_used, passed) }
     invariant is_rising(lowest)

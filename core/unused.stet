@@ -32,6 +32,7 @@ pub fn Unused.new(graph: Graph, kind: Kind) -> Unused {
   end = graph.move_count()
   var first = List<Move>.filled(graph.node_count, end), next = List<Move>.filled(end, end)
   for move in reverse 0..end {
+    // The chains are built from their ends, so they're complete for the moves that are done.
     invariant first.size == graph.node_count and is_chained(graph, kind, first, next, move)
     invariant every later in move..end {
       if is_move(graph, kind, later) { first[tail(graph, later)] <= later }

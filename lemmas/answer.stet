@@ -68,13 +68,6 @@ pub proof fn keeps_each_edge<Edge: Copy, Node: Copy>(
   claim promises.has_each_edge_once(input, shown.trails)
 
   routes = solve(graph).routes
-  prove every at, trail in shown.trails { are_moves_of(routes[at].moves, trail.steps) }
-  prove every at, trail in shown.trails {
-    every step in trail.steps { is_step(input, input.kind, step) }
-  } by {
-    prove rules.is_trail(graph, routes[at])
-  }
-
   prove every index in 0..input.edges.size { promises.times(shown.trails, index) == 1 } by {
     numbers.trails_count_as_routes_do(shown.trails, routes, index)
   }
@@ -138,11 +131,6 @@ pub proof fn shown_node_has_its_number<Edge: Copy, Node: Copy>(
   claim 0 <= number < nodes.size
     and is_end(input, nodes[number])
     and number_of(input, graph, nodes[number]) == number
-
-  prove is_named_by(input.ends, nodes, graph.links, position)
-  prove every at, end in input.ends { number_of(input, graph, end) == tail(graph, at) } by {
-    numbers.end_has_its_number(input, is_before, graph, at)
-  }
 }
 
 proof fn shown_route_is_a_trail<Edge: Copy, Node: Copy>(
@@ -158,8 +146,9 @@ proof fn shown_route_is_a_trail<Edge: Copy, Node: Copy>(
     shows_route(input.edges, nodes, route, trail)
   claim promises.is_trail(input, is_before, trail)
 
-  last = route.moves[route.moves.size - 1]
+  // The trail starts at an end of its first edge, and stops at an end of its last.
   shown_node_has_its_number(input, is_before, nodes, graph, route.moves[0])
+  last = route.moves[route.moves.size - 1]
   shown_node_has_its_number(
     input,
     is_before,
@@ -167,7 +156,6 @@ proof fn shown_route_is_a_trail<Edge: Copy, Node: Copy>(
     graph,
     if last % 2 == 0 { last + 1 } else { last - 1 },
   )
-  numbers.ends_compare_by_number(input, is_before, graph, trail.start, trail.end)
   numbers.steps_lead_as_moves_do(
     input, is_before, graph, input.kind, trail.start, trail.steps, route.moves, trail.end,
   )

@@ -4,7 +4,6 @@ import ../core/promises { Input, is_end, is_step }
 import ../core/rules { tail }
 import ../euler { Step }
 import ./numbers { are_moves_of, is_copy, move_of, number_of }
-import ./paths
 
 pub proof fn linked_alike<Edge: Copy, Node: Copy>(
   input: Input<Edge, Node>,
@@ -48,7 +47,6 @@ pub proof fn connected_alike<Edge: Copy, Node: Copy>(
   prove every hub in input.ends {
     if promises.reaches_every_edge(input, is_before, [hub]) { rules.is_connected(graph) }
   } by {
-    numbers.end_has_a_number(input, is_before, graph, hub)
     hub_is_alike(input, is_before, graph, hub)
   }
 
@@ -60,7 +58,6 @@ pub proof fn connected_alike<Edge: Copy, Node: Copy>(
     linked_node_has_an_edge(graph, hub)
     if range_list(0, input.ends.size).first_where(move => tail(graph, move) == hub)
         is some(position) {
-      numbers.end_has_its_number(input, is_before, graph, position)
       hub_is_alike(input, is_before, graph, input.ends[position])
     }
   }
@@ -82,7 +79,6 @@ proof fn hub_is_alike<Edge: Copy, Node: Copy>(
     promises.is_linked(input, is_before, hub, input.ends[2 * index])
       == rules.is_linked(graph, number, link.from)
   } by {
-    numbers.end_has_its_number(input, is_before, graph, 2 * index)
     linked_alike(input, is_before, graph, hub, input.ends[2 * index])
   }
 }
@@ -90,10 +86,6 @@ proof fn hub_is_alike<Edge: Copy, Node: Copy>(
 proof fn linked_node_has_an_edge(graph: Graph, node: Int) {
   require graph.links.size > 0, rules.is_linked(graph, node, graph.links[0].from)
   claim any move in 0..2 * graph.links.size { tail(graph, move) == node }
-
-  prove tail(graph, 0) == graph.links[0].from
-
-  unfold rules.is_linked(graph, node, graph.links[0].from)
 }
 
 proof fn steps_link_numbers<Edge: Copy, Node: Copy>(
@@ -112,9 +104,7 @@ proof fn steps_link_numbers<Edge: Copy, Node: Copy>(
   claim rules.is_linked(graph, start, end)
 
   path = rules.Path { moves: steps.map(step => Size.of(move_of(step)) else 0) }
-  prove are_moves_of(path.moves, steps)
   numbers.steps_lead_as_moves_do(input, is_before, graph, :undirected, from, steps, path.moves, to)
-  paths.has_path(graph, start, path, end)
 }
 
 proof fn moves_link_nodes<Edge: Copy, Node: Copy>(
@@ -141,18 +131,5 @@ proof fn moves_link_nodes<Edge: Copy, Node: Copy>(
     direction: if move % 2 == 0 { :forward } else { :backward },
   })
 
-  prove are_moves_of(moves, steps) and every step in steps { is_step(input, :undirected, step) }
   numbers.steps_lead_as_moves_do(input, is_before, graph, :undirected, from, steps, moves, to)
-  has_path(input, is_before, from, promises.Path { steps }, to)
-}
-
-proof fn has_path<Edge: Copy, Node: Copy>(
-  input: Input<Edge, Node>,
-  is_before: fn(Node, Node) -> Bool,
-  from: Node,
-  path: promises.Path<Edge>,
-  to: Node,
-) {
-  require promises.leads(input, is_before, :undirected, from, path.steps, to)
-  claim promises.is_linked(input, is_before, from, to)
 }

@@ -23,14 +23,14 @@ pub proof fn are_first<Edge: Copy, Node: Copy>(
   prove every at, trail in shown.trails {
     is_first_name(input, is_before, trail.start) and is_first_name(input, is_before, trail.end)
   } by {
-    prove rules.is_trail(graph, solution.routes[at])
     name_is_first(input, is_before, nodes, graph, solution.routes[at].start)
     name_is_first(input, is_before, nodes, graph, solution.routes[at].end)
   }
 
   prove every at, node in shown.unbalanced { is_first_name(input, is_before, node) } by {
-    prove solution.unbalanced.has(solution.unbalanced[at])
     report.unbalanced_node_is_in_use(graph, solution.unbalanced[at])
+
+    // An unbalanced node has an edge, so some end names it.
     name_is_first(input, is_before, nodes, graph, solution.unbalanced[at])
   }
 

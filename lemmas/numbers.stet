@@ -46,20 +46,6 @@ pub proof fn end_has_its_number<Edge: Copy, Node: Copy>(
 ) {
   require is_copy(input, is_before, graph), 0 <= position < input.ends.size
   claim number_of(input, graph, input.ends[position]) == tail(graph, position)
-
-  unfold number_of(input, graph, input.ends[position])
-}
-
-pub proof fn end_has_a_number<Edge: Copy, Node: Copy>(
-  input: Input<Edge, Node>,
-  is_before: fn(Node, Node) -> Bool,
-  graph: Graph,
-  node: Node,
-) {
-  require is_copy(input, is_before, graph), is_end(input, node)
-  claim number_of(input, graph, node) >= 0
-
-  unfold number_of(input, graph, node)
 }
 
 pub proof fn ends_compare_by_number<Edge: Copy, Node: Copy>(
@@ -72,9 +58,6 @@ pub proof fn ends_compare_by_number<Edge: Copy, Node: Copy>(
   require is_copy(input, is_before, graph), is_end(input, a), is_end(input, b)
   claim is_before(a, b) == (number_of(input, graph, a) < number_of(input, graph, b))
   claim is_same(a, b, is_before) == (number_of(input, graph, a) == number_of(input, graph, b))
-
-  unfold number_of(input, graph, a)
-  unfold number_of(input, graph, b)
 }
 
 pub proof fn step_matches_move<Edge: Copy, Node: Copy>(
@@ -87,9 +70,6 @@ pub proof fn step_matches_move<Edge: Copy, Node: Copy>(
   claim is_end(input, origin(input, step)) and is_end(input, target(input, step))
   claim number_of(input, graph, origin(input, step)) == tail(graph, move_of(step))
   claim number_of(input, graph, target(input, step)) == head(graph, move_of(step))
-
-  end_has_its_number(input, is_before, graph, 2 * step.index)
-  end_has_its_number(input, is_before, graph, 2 * step.index + 1)
 }
 
 pub proof fn steps_lead_as_moves_do<Edge: Copy, Node: Copy>(
@@ -107,10 +87,7 @@ pub proof fn steps_lead_as_moves_do<Edge: Copy, Node: Copy>(
   claim promises.leads(input, is_before, kind, start, steps, end)
     == rules.leads(graph, kind, number_of(input, graph, start), moves, number_of(input, graph, end))
 
-  if steps.size == 0 {
-    ends_compare_by_number(input, is_before, graph, start, end)
-    return
-  }
+  if steps.size == 0 { return }
 
   prove every at, step in steps {
     is_step(input, kind, step) == is_move(graph, kind, moves[at])
@@ -119,16 +96,6 @@ pub proof fn steps_lead_as_moves_do<Edge: Copy, Node: Copy>(
   prove every at in 1..steps.size {
     is_same(target(input, steps[at - 1]), origin(input, steps[at]), is_before)
       == (head(graph, moves[at - 1]) == tail(graph, moves[at]))
-  } by {
-    step_matches_move(input, is_before, graph, steps[at - 1])
-    step_matches_move(input, is_before, graph, steps[at])
-    ends_compare_by_number(
-      input,
-      is_before,
-      graph,
-      target(input, steps[at - 1]),
-      origin(input, steps[at]),
-    )
   }
 
   first = steps[0]
@@ -187,8 +154,6 @@ pub proof fn cover_in_numbers<Edge: Copy, Node: Copy>(
   prove every index in 0..graph.links.size { rules.total_times(routes, index) == 1 } by {
     trails_count_as_routes_do(trails, routes, index)
   }
-
-  prove rules.is_cover(graph, routes)
 }
 
 spec fn route_of<Edge: Copy, Node: Copy>(
@@ -215,8 +180,6 @@ proof fn trail_in_numbers<Edge: Copy, Node: Copy>(
   claim rules.is_trail(graph, route) and are_moves_of(route.moves, trail.steps)
   claim trail.is_closed == (route.start == route.end)
 
-  prove are_moves_of(route.moves, trail.steps)
-  ends_compare_by_number(input, is_before, graph, trail.start, trail.end)
   steps_lead_as_moves_do(
     input, is_before, graph, input.kind, trail.start, trail.steps, route.moves, trail.end,
   )

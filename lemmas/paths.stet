@@ -21,7 +21,7 @@ pub spec fn only_grew(was_used: [Bool], is_used: [Bool]) -> Bool {
   is_used.size == was_used.size and every edge, was in was_used { is_used[edge] or not was }
 }
 
-pub proof fn has_path(graph: Graph, from: Int, path: Path, to: Int) {
+proof fn has_path(graph: Graph, from: Int, path: Path, to: Int) {
   require leads(graph, :undirected, from, path.moves, to)
   claim is_linked(graph, from, to)
 }

@@ -27,6 +27,8 @@ pub proof fn names_unbalanced<Edge: Copy, Node: Copy>(
   list_is_shown(input, is_before, nodes, graph, numbered, shown.unbalanced)
   prove every at, node in shown.unbalanced { promises.is_unbalanced(input, is_before, node) } by {
     prove numbered.has(numbered[at])
+
+    // The node has the same edges as its number, which is unbalanced.
     balance_is_alike(input, is_before, graph, node)
   }
 
@@ -36,10 +38,6 @@ pub proof fn names_unbalanced<Edge: Copy, Node: Copy>(
     }
   } by {
     balance_is_alike(input, is_before, graph, end)
-    numbers.end_has_a_number(input, is_before, graph, end)
-    if numbered.find_where(number => number == number_of(input, graph, end)) is some(at) {
-      numbers.ends_compare_by_number(input, is_before, graph, shown.unbalanced[at], end)
-    }
   }
 }
 
@@ -109,8 +107,6 @@ proof fn list_is_shown<Edge: Copy, Node: Copy>(
 
   claim every later in 0..shown.size {
     every earlier in 0..later { is_before(shown[earlier], shown[later]) }
-  } by {
-    numbers.ends_compare_by_number(input, is_before, graph, shown[earlier], shown[later])
   }
 }
 
@@ -149,6 +145,8 @@ proof fn degrees_are_alike<Edge: Copy, Node: Copy>(
     degrees_are_alike(input, is_before, graph, node, last)
     numbers.end_has_its_number(input, is_before, graph, 2 * last)
     numbers.end_has_its_number(input, is_before, graph, 2 * last + 1)
+
+    // Each end of the last edge is the node just when it has the node's number.
     numbers.ends_compare_by_number(input, is_before, graph, input.ends[2 * last], node)
     numbers.ends_compare_by_number(input, is_before, graph, input.ends[2 * last + 1], node)
   }
@@ -168,8 +166,6 @@ proof fn lowest_is_alike<Edge: Copy, Node: Copy>(
   prove every end in input.ends {
     if is_before(end, node) { not promises.is_linked(input, is_before, end, node) }
   } by {
-    numbers.end_has_a_number(input, is_before, graph, end)
-    numbers.ends_compare_by_number(input, is_before, graph, end, node)
     links.linked_alike(input, is_before, graph, end, node)
   }
 }
