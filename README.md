@@ -48,25 +48,36 @@ With no edges, all three lists are empty and `is_circuit()` is false.
 
 The same input always gives the same cover. Open trails come first and then closed ones, each in the order of their starting nodes.
 
-Nothing recurses. On a small server, a million edges took from under 0.1 s for one long path to about 0.6 s for a shuffled random graph. Ten million took 10 to 20 times as long.
+Nothing recurses. On a small server, a million edges took from under 0.1 s for one long path to about 0.7 s for a sparse random graph. Ten million took 10 to 20 times as long.
 
 ## What's proved
 
-These hold for every graph once its nodes are numbered. The claims are on `solve` in core/solution.stet, in terms that core/rules.stet defines, and lemmas/ has the reasoning.
+These hold of the answer that `cover` or `cover_numbered` gives you, in your own edges and nodes, for every graph. The claims are on those two functions in euler.stet, in terms that core/promises.stet defines, and lemmas/ has the reasoning.
 
 - Every edge is travelled exactly once, and never backward if it's directed.
-- Each step starts where the one before it ended.
-- No cover has fewer trails, and the result is a single circuit whenever one exists.
-- The report has exactly the unbalanced nodes, and if the edges are disconnected, the lowest node of each piece. It's empty just when there's a circuit or there are no edges.
-- The search always ends, and never panics.
+- Each step starts where the one before it ended, and a trail's `start`, `end` and `is_closed` are right.
+- No cover has fewer trails, and `is_circuit()` is true just when a single circuit exists.
+- The report has exactly the unbalanced nodes, and if the edges are disconnected, the lowest node of each piece, both in order. It's empty just when there's a circuit or there are no edges.
+- If your order can't tell several values apart, `cover` names that node as the edges first mention it.
+- `cover_numbered` refuses edges just when an end is out of range, and `UnknownNode` names the first such end.
 
-The code on either side of that is generic, so it's proved only for the types and functions that this project's programs use, which are Ints and the demo's points:
+Once the nodes are numbered, the search always ends, never panics and doesn't recurse, so no trail is too long for the stack. Those claims are on `solve` in core/solution.stet.
 
-- Given a valid order, `cover` gives two ends the same number just when they're the same node.
-- `cover_numbered` refuses edges just when an end is out of range.
-- The answer has your own edges and nodes in place of the numbers.
+### Where the proofs stop
+
+- **Types.** Generic code is only proved for the types that this project gives it. proved.stet gives `cover` nodes that are Ints, Text, a Str borrowed from the edge, and a record of floats, and edges that are Text, a pair or a record. Other types run the same code, with no proof of their own.
+- **Your functions.** For those types, the proofs cover any `ends` and `is_before` that have no effects.
+- **Your order.** It has to be a valid strict order on the ends that you give. If it isn't, it's still proved that each edge is travelled once, in a direction that it allows, but trails may jump and the report may be wrong.
+- **Calls that return.** That a whole call ends and never panics is proved only for edges that are pairs of Ints, ordered by `<`. Running out of memory isn't covered.
+
+## What's checked at run time
+
+`cover` panics if `is_before` puts any edge's first end before itself, as `<=` and `==` do. Nothing else about the order is checked.
 
 ## What's only tested
 
-- The few lines of `cover` and `cover_numbered` that join those parts, `is_circuit()`, other types of node, and how ties are broken. tests/ compares both calls with plain models, and small graphs with a search of every order of their edges.
-- Linear time, and very long trails. test/large.stet checks covers of a million edges, in shapes that would overflow a recursion or take quadratic time if work were repeated. It prints the times, and sets no limit on them.
+- **Linear time.** bench/shapes.stet has ten shapes that would take quadratic time if work were repeated, or overflow a recursion. test/growth.sh fails if `cover_numbered` runs over 10% more instructions for each edge at 128,000 edges than at 2,000. It needs valgrind, and is skipped without it. test/large.stet checks both calls' covers of a million edges, and fails if one takes over 21 s of CPU time.
+- **Calls of your functions.** `ends` is called once for each edge, and `is_before` about as often as one sort needs (tests/calls.tests).
+- **Ties.** That covers the order of the trails, and that a loop is travelled forward.
+
+tests/ also compares both calls with plain models, and small graphs with a search of every order of their edges. Those graphs have numbers and text as nodes, and orders under which different values are the same node.
