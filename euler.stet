@@ -52,11 +52,9 @@ pub fn cover<Edge: Copy, Node: Copy>(
   spec input = input_of(edges, kind, ends)
   spec is_order = is_strict_weak_order(input.ends, is_before)
 
-  // Every edge is travelled once, in a direction that it allows, and no trail jumps.
-  claim if is_order { promises.is_cover(input, is_before, result.trails) }
-
-  // A faulty order may join or split nodes, but can't lose, repeat or reverse an edge.
-  claim promises.has_each_edge_once(input, result.trails)
+  // Every edge is travelled once, in a direction that it allows, and no trail jumps, even if the
+  // order is faulty.
+  claim promises.is_cover(input, is_before, result.trails)
 
   // No cover has fewer trails, and if a single circuit exists, that's the result.
   claim if is_order {

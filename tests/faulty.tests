@@ -1,5 +1,5 @@
 // Orders that aren't valid on the ends that they're given, because of the data or of a slip.
-import euler
+import euler { Kind }
 import sim
 import tasks
 
@@ -9,7 +9,7 @@ type Stroke = (Point, Point)
 const nan = 0.0 / 0.0
 
 fn expect_refused(strokes: [Stroke], is_before: fn(Point, Point) -> Bool) {
-  kind = each(euler.Kind.all)
+  kind = each(Kind.all)
   sim.allow_panics(1)
   expect tasks.isolated(() => euler.cover(strokes, kind, stroke => stroke, is_before)) fails
 }
@@ -31,4 +31,83 @@ test "a NaN doesn't join two strokes that have none" {
 test "an order that compares both coordinates at once doesn't join points that it can tell apart" {
   strokes: List<Stroke> = [((0.0, 9.0), (1.0, 1.0)), ((2.0, 2.0), (9.0, 0.0))]
   expect_refused(strokes, (a, b) => a.0 < b.0 and a.1 < b.1)
+}
+
+// Whether `is_before` is a strict weak order on these nodes, by trying every three of them.
+fn is_valid<Node>(nodes: [Node], is_before: fn(Node, Node) -> Bool) -> Bool {
+  nodes.all(a => nodes.all(b => {
+    not is_before(a, b)
+      or (not is_before(b, a)
+        and nodes.all(between => is_before(a, between) or is_before(between, b)))
+  }))
+}
+
+fn is_same<Node>(a: Node, b: Node, is_before: fn(Node, Node) -> Bool) -> Bool {
+  not is_before(a, b) and not is_before(b, a)
+}
+
+// Only a faulty order may be refused. A cover that's returned has each edge once, and no jump.
+fn expect_no_jump<Node: Copy + Owned>(
+  edges: [(Node, Node)],
+  kind: Kind,
+  is_before: fn(Node, Node) -> Bool,
+) {
+  sim.allow_panics(1)
+  found = tasks.isolated(() => euler.cover(edges, kind, edge => edge, is_before)) catch _ {
+    expect not is_valid(edges.flat_map(edge => [edge.0, edge.1]), is_before)
+    return
+  }
+
+  indexes = found.trails.flat_map(trail => trail.steps.map(step => step.index))
+  expect indexes.sorted() == List<Size>.filled_by(edges.size, index => index)
+  for trail in found.trails {
+    var at = trail.start
+    for step in trail.steps {
+      expect kind is :undirected or step.direction is :forward
+      (first, second) = edges[step.index]
+      (from, to) = if step.direction is :forward { (first, second) } else { (second, first) }
+      expect is_same(at, from, is_before)
+      at = to
+    }
+
+    expect is_same(at, trail.end, is_before)
+    expect trail.is_closed == is_same(trail.start, trail.end, is_before)
+  }
+}
+
+// Ways that a caller might order points. Only the first is valid, and only without NaN.
+type Order = lexical | with_tolerance | either_coordinate | both_coordinates | unequal
+
+fn Order.is_before(self, a: Point, b: Point) -> Bool {
+  match self {
+    :lexical => a < b
+    :with_tolerance => if (a.0 - b.0).abs() > 1.0 { a.0 < b.0 } else { a.1 < b.1 - 1.0 }
+    :either_coordinate => a.0 < b.0 or a.1 < b.1
+    :both_coordinates => a.0 < b.0 and a.1 < b.1
+    :unequal => (a.0.bits(), a.1.bits()) != (b.0.bits(), b.1.bits())
+  }
+}
+
+const coordinates: List<F64> = [0.0, 1.0, 2.0, 3.0, nan]
+
+type Choice = Int where 0 <= it < 5
+
+test "no trail jumps, whatever the points and however they're ordered" (
+  drawn: List<(Choice, Choice, Choice, Choice)>,
+  order: Order,
+  kind: Kind,
+) {
+  strokes: List<Stroke> = drawn.map(((x1, y1, x2, y2)) => {
+    ((coordinates[x1], coordinates[y1]), (coordinates[x2], coordinates[y2]))
+  })
+
+  expect_no_jump(strokes, kind, (a, b) => order.is_before(a, b))
+}
+
+test "no trail jumps, whichever nodes are said to be before which" (
+  edges: List<(Choice, Choice)>,
+  before: List<(Choice, Choice)>,
+  kind: Kind,
+) {
+  expect_no_jump(edges, kind, (a, b) => a != b and before.has((a, b)))
 }
