@@ -4,6 +4,7 @@
 pub module
 
 import ./core/graph { Graph, Link, Move, Route, edge_of, is_forward }
+import ./core/joints { is_unbroken }
 import ./core/numbering { Numbering, number_nodes }
 import ./core/promises { input_of, is_less }
 import ./core/solution { solve }
@@ -41,8 +42,8 @@ pub fn Cover.is_circuit(self) -> Bool { @trails.size == 1 and @trails[0].is_clos
 
 // Covers edges whose nodes are of any type. `ends` gives an edge's two ends, and is called once for
 // each edge. `is_before` is a strict order, as for a sort, and two nodes are the same if neither is
-// before the other. Passing <= or == is a panic. This sorts the ends, and the rest of its work is
-// linear.
+// before the other. Passing <= or == is a panic, and so is any fault in the order that would make a
+// trail jump, as a NaN can. This sorts the ends, and the rest of its work is linear.
 pub fn cover<Edge: Copy, Node: Copy>(
   edges: [Edge],
   kind: Kind,
@@ -78,7 +79,7 @@ pub fn cover<Edge: Copy, Node: Copy>(
   // Of several values that are the same node, results have the one that the edges mention first.
   claim if is_order { promises.uses_first_names(input, is_before, result) }
 
-  Numbering { nodes, links } = number_nodes(edges, ends, is_before)
+  Numbering { nodes, links, mentions } = number_nodes(edges, ends, is_before)
   numbered = Graph { kind, node_count: nodes.size, links }
   found = cover_graph(edges, nodes, numbered)
   proof answer.keeps_each_edge(input, nodes, numbered, found)
@@ -88,6 +89,17 @@ pub fn cover<Edge: Copy, Node: Copy>(
     report.names_unbalanced(input, is_before, nodes, numbered, found)
     report.names_pieces(input, is_before, nodes, numbered, found)
     names.are_first(input, is_before, nodes, numbered, found)
+  }
+
+  prove every trail in found.trails { joints.is_made_of(input, trail) }
+  for trail in found.trails {
+    is_sound = is_unbroken(trail, mentions, is_before)
+
+    // A valid order is never refused.
+    prove if is_order { is_sound }
+    if not is_sound {
+      panic("is_before isn't a valid order on these nodes, as when a float is NaN")
+    }
   }
 
   found
@@ -169,6 +181,8 @@ fn cover_graph<Edge: Copy, Node: Copy>(
   nodes: [Node],
   numbered: Graph,
 ) -> Cover<Edge, Node> {
+  require edges.size == numbered.links.size, nodes.size == numbered.node_count
+  claim never panics
   claim shows_solution(edges, nodes, solve(numbered), result)
 
   found = solve(numbered)

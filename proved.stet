@@ -1,6 +1,7 @@
 // Generic code is only proved for the types that it's given. These calls have the claims of `cover`
 // and `cover_numbered` proved for the kinds of node that callers use, with any `ends` and any
 // order. This file has no `pub module` line, so callers can't import it.
+import ./core/promises
 import ./euler { Cover, Kind, UnknownNode }
 
 pub data Edge { label: Text, weight: F64 }
@@ -69,5 +70,7 @@ pub fn compared_pairs_return(edges: [(Int, Int)], kind: Kind) -> Cover<(Int, Int
   claim terminates
   claim never panics
 
+  // This order is valid, so `cover` doesn't refuse it.
+  prove is_strict_weak_order(promises.input_of(edges, kind, edge => edge).ends, (a, b) => a < b)
   euler.cover(edges, kind, edge => edge, (a, b) => a < b)
 }

@@ -3,7 +3,8 @@ import ./graph { Link }
 import ./promises { all_ends }
 
 // `nodes` has each different node once, in order, and a node's number is its index there.
-pub data Numbering<Node> { nodes: List<Node>, links: List<Link> }
+// `mentions` has both ends of each edge in turn, as they were given.
+pub data Numbering<Node> { nodes: List<Node>, links: List<Link>, mentions: List<Node> }
 
 // One end of an edge. The ends of edge e have the positions 2 * e and 2 * e + 1.
 type End<Node> { node: Node, position: Size }
@@ -16,6 +17,12 @@ pub fn number_nodes<Edge, Node: Copy>(
 ) -> Numbering<Node> {
   spec given = all_ends(edges, ends)
   spec is_order = is_strict_weak_order(given, is_before)
+
+  // Whatever the order, the ends are kept as they were given, and each node is one of them.
+  claim identical(result.mentions, given)
+  claim every node in result.nodes {
+    any end in given { identical(end, node) }
+  }
 
   // No node has two numbers, and each end has the number of a node that's the same as it.
   claim result.links.size == edges.size
@@ -44,6 +51,7 @@ pub fn number_nodes<Edge, Node: Copy>(
   }
 
   spec unsorted = sorted
+  mentions = sorted.map(end => end.node)
 
   // The sort is stable, so of several equal nodes, the one that was mentioned first is kept.
   sorted.sort_with((a, b) => is_before(a.node, b.node))
@@ -126,7 +134,7 @@ pub fn number_nodes<Edge, Node: Copy>(
     every end in sorted { is_named_by(given, nodes, links, end.position) }
   }
 
-  Numbering { nodes, links }
+  Numbering { nodes, links, mentions }
 }
 
 // The claims above are written in terms of these definitions, which are never compiled.

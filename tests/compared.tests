@@ -1,5 +1,4 @@
 import euler { Cover, Kind }
-import random
 import sim
 import tasks
 import ./model { Pair }
@@ -37,20 +36,6 @@ test "an order that isn't strict is refused" {
   sim.allow_panics(2)
   expect tasks.isolated(() => euler.cover(edges, :directed, edge => edge, (a, b) => a <= b)) fails
   expect tasks.isolated(() => euler.cover(edges, :directed, edge => edge, (a, b) => a == b)) fails
-}
-
-test "an order that contradicts itself doesn't lose or repeat an edge" (
-  seed: u64,
-  size: u8,
-  kind: Kind,
-) {
-  var rng = random.new(seed)
-  edges = List<Pair>.filled_by(size, _ => (rng.below(20), rng.below(20)))
-  found = euler.cover(edges, kind, edge => edge, (a, b) => a != b and rng.below(2) == 0)
-  steps = found.trails.flat_map(trail => trail.steps)
-  expect steps.map(step => step.index).sorted() == List<Size>.filled_by(size, index => index)
-  expect steps.all(step => step.edge == edges[step.index])
-  expect kind is :undirected or steps.all(step => step.direction is :forward)
 }
 
 test "nodes may be any numbers" (edges: List<Pair>, kind: Kind) {
