@@ -32,7 +32,7 @@ demo/main.stet plans a pen plotter's strokes on an undirected graph. Run it with
 
 `kind` is `:directed` or `:undirected`, and `ends(edge)` returns an edge's first and second ends.
 
-`is_before(a, b)` is a strict order, as for a sort, and two nodes are the same if neither is before the other. Passing `<=` or `==` is a panic. Other faults in an order aren't noticed, and can join or split nodes. So keep NaN out of float coordinates, and round nearby points to a grid in `ends` instead of comparing with a tolerance.
+`is_before(a, b)` is a strict order, as for a sort, and two nodes are the same if neither is before the other. Passing `<=` or `==` is a panic, and so is any fault in the order that would make a trail jump. Other faults aren't noticed, and can give extra trails or a wrong report. So keep NaN out of float coordinates, and round nearby points to a grid in `ends` instead of comparing with a tolerance.
 
 Both calls return a `Cover`:
 
@@ -67,12 +67,17 @@ Once the nodes are numbered, the search always ends, never panics and doesn't re
 
 - **Types.** Generic code is only proved for the types that this project gives it. proved.stet gives `cover` nodes that are Ints, Text, a Str borrowed from the edge, and a record of floats, and edges that are Text, a pair or a record. Other types run the same code, with no proof of their own.
 - **Your functions.** For those types, the proofs cover any `ends` and `is_before` that have no effects.
-- **Your order.** It has to be a valid strict order on the ends that you give. If it isn't, it's still proved that each edge is travelled once, in a direction that it allows, but trails may jump and the report may be wrong.
+- **Your order.** It has to be a valid strict order on the ends that you give. If it isn't, it's still proved that each edge is travelled once, in a direction that it allows, and jumps are checked for as below. But there may be more trails than are needed, and `is_circuit()` and the report may be wrong.
 - **Calls that return.** That a whole call ends and never panics is proved only for edges that are pairs of Ints, ordered by `<`. Running out of memory isn't covered.
 
 ## What's checked at run time
 
-`cover` panics if `is_before` puts any edge's first end before itself, as `<=` and `==` do. Nothing else about the order is checked.
+On every call, `cover` checks your order in two ways, and panics if it fails either. A valid order passes both.
+
+- It mustn't put any edge's first end before itself, as `<=` and `==` do.
+- By your order, each step has to start where the one before it ended, and a trail's `start`, `end` and `is_closed` have to be right.
+
+So a trail never jumps between two nodes that your order can tell apart. But `<` can't tell a NaN from any number, so an end that's NaN may still be joined to any node.
 
 ## What's only tested
 
@@ -80,4 +85,4 @@ Once the nodes are numbered, the search always ends, never panics and doesn't re
 - **Calls of your functions.** `ends` is called once for each edge, and `is_before` about as often as one sort needs (tests/calls.tests).
 - **Ties.** That covers the order of the trails, and that a loop is travelled forward.
 
-tests/ also compares both calls with plain models, and small graphs with a search of every order of their edges. Those graphs have numbers and text as nodes, and orders under which different values are the same node.
+tests/ also compares both calls with plain models, and small graphs with a search of every order of their edges. Those graphs have numbers and text as nodes, and orders under which different values are the same node. tests/faulty.tests tries NaNs and faulty orders.
