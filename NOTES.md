@@ -1,10 +1,7 @@
 # Notes
 
 ## Open questions
-- Is a graph with no edges a circuit? SPEC.md doesn't say. Here it has no trails, nothing in its report, and isn't a circuit, so a caller who is told of a circuit can always read its trail.
-- Does "comparing nodes" mean equality or order? Here it's an order, since equality alone takes quadratic time to number the nodes.
-- Should `cover` fail, instead of panicking, when a NaN or a faulty order would make a trail jump? Here it panics, as it does for `<=`. A failure could be caught by a caller who doesn't check their data, but `cover` could then fail for every caller.
-- Should `cover` look harder for faults in an order? One that makes no trail jump isn't noticed, and can give extra trails or a wrong report. With `!=`, a grid that needs 39 trails got 796, and a lone edge from NaN to 1 is called a circuit. A few more comparisons for each edge would catch `!=`, but no use of the order alone can catch every NaN.
+None.
 
 ## Rules that must always hold
 1. Every edge that I give is travelled exactly once.
@@ -12,10 +9,26 @@
 3. A directed edge is never travelled backward.
 4. No cover has fewer trails, and if a single circuit exists, that's what I get.
 5. If I don't get a circuit, I'm told exactly which nodes are unbalanced, and one node of each piece if there are several.
-6. Once nodes are numbered, time is linear, and no trail is too long for the stack.
+6. Once nodes are numbered, a plain cover's time is linear. No trail is too long for the stack.
+7. A plan keeps a cover's promises: every edge exactly once, no jump within a trail, no directed edge backward, and the fewest trails.
+8. The pen never hops to a place when a trail not yet drawn could begin at a nearer one.
 
 ## Other rules
+- A graph with no edges isn't a circuit.
+- Comparing nodes means a strict order, and not just equality.
+- A faulty order that would cause a jump is a panic. Other faults needn't be looked for.
+- Giving an edge's ends can't fail.
+- The check of linear growth may be skipped where it can't run.
 - A loop is always travelled forward, and adds two to its node's degree.
 - A node with no edges isn't a piece, and doesn't prevent a circuit.
 - If the order can't tell several nodes apart, results name the one that the edges mention first.
 - `UnknownNode` names the first edge that has an end out of range, and its first end if both are.
+
+## Other rules of plans
+- A plan has the plain cover's trails, report and names. The pen begins at home, each time hops to the nearest place where a trail not yet drawn may begin, and doesn't return home.
+- An open trail may begin at its start, or at its far end if it's undirected. Its steps are then reversed and flipped, apart from loops. A closed trail may begin at any of its nodes, and goes round the same way.
+- Nearness is compared exactly. A tie goes to the earlier trail of the plain cover, and then to the place that the plain cover reaches first.
+- Different nodes may share a position, and their trails stay separate.
+- A coordinate outside -1,000,000,000 to 1,000,000,000 is a failure. An unknown numbered node is reported first, then the home, even if there are no edges, and then the lowest node, even if no trail could begin there.
+- A node without edges is never asked for its position. Any other is asked at most once, by the name that the edges mention first.
+- A million edges are planned in seconds, even with hundreds of thousands of trails.
