@@ -1,5 +1,5 @@
 // Covers every edge of a multigraph exactly once with the fewest possible trails, and names the
-// nodes that prevent a single circuit.
+// nodes that prevent a single circuit. It can also plan a pen's way from trail to trail.
 
 pub module
 
@@ -7,7 +7,9 @@ import ./core/graph { Graph, Link, Move, Route, edge_of, is_forward }
 import ./core/joints { is_unbroken }
 import ./core/numbering { Numbering, number_nodes }
 import ./core/promises { input_of, is_less }
-import ./core/solution { solve }
+import ./core/sheet { Point }
+import ./core/solution { Solution, solve }
+import ./core/tour { nearest_first }
 import ./lemmas/answer { shows_route, shows_solution }
 import ./lemmas/names
 import ./lemmas/report
@@ -154,6 +156,55 @@ pub fn cover_numbered<Edge: Copy>(
   found
 }
 
+// A place on the sheet. Each coordinate has to be from -1,000,000,000 to 1,000,000,000.
+pub data Position { x: Int, y: Int }
+
+// A cover's trails as a pen draws them, and how far the lifted pen travels.
+pub data Plan<Edge, Node> {
+  // These are in drawing order, and each one's start, end and steps are as it's drawn.
+  trails: List<Trail<Edge, Node>>,
+  // The length of the hop before each trail. The first is from home, and the pen doesn't go back.
+  hops: List<F64>,
+  // The sum of the hops.
+  total: F64,
+  // These two are as in the plain cover.
+  unbalanced: List<Node>,
+  pieces: List<Node>,
+}
+
+// Whether the plan is one closed trail. That's false if there are no edges.
+pub fn Plan.is_circuit(self) -> Bool { @trails.size == 1 and @trails[0].is_closed }
+
+// The home has a coordinate that's out of range, or else this is the lowest node that has one.
+pub type OutOfRange<Node> = home | node(Node)
+
+OutOfRange<Node: Shown> is Shown {
+  fn text(self) -> Text {
+    match self {
+      :home => "the pen's home is out of range"
+      :node(node) => "the position of node {node} is out of range"
+    }
+  }
+}
+
+// Plans the trails of `cover_numbered` for a pen that begins at `home`, and each time hops to the
+// nearest place where a trail not yet drawn may begin. `position` is called once for each node that
+// has an edge.
+pub fn plan_numbered<Edge: Copy>(
+  edges: [Edge],
+  kind: Kind,
+  node_count: Size,
+  ends: fn(Edge) -> (Int, Int),
+  position: fn(Int) -> Position,
+  home: Position,
+) -> Plan<Edge, Int> fails UnknownNode | OutOfRange<Int> {
+  numbered = Graph { kind, node_count, links: checked_links(edges, node_count, ends) }
+  nodes = List<Int>.filled_by(node_count, node => node)
+  pen = point_at(home) else fail OutOfRange<Int>.home
+  points = checked_points(nodes, numbered, position, node => node)
+  plan_graph(edges, nodes, numbered, points, pen)
+}
+
 fn checked_links<Edge>(edges: [Edge], node_count: Size, ends: fn(Edge) -> (Int, Int)) -> List<Link>
     fails UnknownNode {
   claim succeeds == every edge in edges { is_in_range(ends(edge), node_count) }
@@ -175,6 +226,33 @@ fn checked_links<Edge>(edges: [Edge], node_count: Size, ends: fn(Edge) -> (Int, 
   links
 }
 
+fn point_at(position: Position) -> Point? {
+  Point { x: try sheet.Coordinate.of(position.x), y: try sheet.Coordinate.of(position.y) }
+}
+
+// Asks for the position of each node that has an edge, from the lowest up.
+fn checked_points<Node, Name: Owned>(
+  nodes: [Node],
+  numbered: Graph,
+  position: fn(Node) -> Position,
+  name: fn(Node) -> Name,
+) -> List<Point?> fails OutOfRange<Name> {
+  var has_edge = List.filled(numbered.node_count, false)
+  for link in numbered.links {
+    has_edge[link.from] = true
+    has_edge[link.to] = true
+  }
+
+  var points = List<Point?>.filled(nodes.size, none)
+  for number, node in nodes {
+    if not has_edge[number] { continue }
+    point = point_at(position(node)) else fail OutOfRange<Name>.node(name(node))
+    points[number] = point
+  }
+
+  points
+}
+
 // Covers a graph, and gives the answer in terms of the edges and nodes that its numbers stand for.
 fn cover_graph<Edge: Copy, Node: Copy>(
   edges: [Edge],
@@ -185,7 +263,34 @@ fn cover_graph<Edge: Copy, Node: Copy>(
   claim never panics
   claim shows_solution(edges, nodes, solve(numbered), result)
 
-  found = solve(numbered)
+  cover_of(edges, nodes, solve(numbered))
+}
+
+// The same for a plan, given each node's point.
+fn plan_graph<Edge: Copy, Node: Copy>(
+  edges: [Edge],
+  nodes: [Node],
+  numbered: Graph,
+  points: [Point?],
+  home: Point,
+) -> Plan<Edge, Node> {
+  Solution { routes: plain, unbalanced, pieces } = solve(numbered)
+  tour.Tour { routes, hops } = nearest_first(numbered, plain, points, home)
+  shown = cover_of(edges, nodes, Solution { routes, unbalanced, pieces })
+  Plan {
+    trails: shown.trails,
+    hops,
+    total: hops.sum(),
+    unbalanced: shown.unbalanced,
+    pieces: shown.pieces,
+  }
+}
+
+fn cover_of<Edge: Copy, Node: Copy>(
+  edges: [Edge],
+  nodes: [Node],
+  found: Solution,
+) -> Cover<Edge, Node> {
   Cover {
     trails: found.routes.map(route => trail_of(edges, nodes, route)),
     unbalanced: found.unbalanced.map(node => nodes[node]),

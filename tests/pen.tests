@@ -1,0 +1,66 @@
+// A slow, plain plan from the words of the ticket. It's given the plain cover, and calls none of
+// the package's functions.
+import euler { Cover, Kind, Plan, Position, Step, Trail }
+import ./model { Pair }
+
+type Stroke = Trail<Pair, Int>
+
+// Checks a plan against the one that's found by trying every way to draw every trail that's left.
+pub fn expect_nearest_first(
+  plain: Cover<Pair, Int>,
+  kind: Kind,
+  positions: [Position],
+  home: Position,
+  found: Plan<Pair, Int>,
+) {
+  var left = copy plain.trails, pen = home, trails = List<Stroke>(), hops = List<F64>()
+  while not left.is_empty() {
+    var chosen = 0, drawn = copy left[0]
+    for index, trail in left {
+      for way in ways_to_draw(trail, kind) {
+        if squared_hop(pen, positions[way.start]) < squared_hop(pen, positions[drawn.start]) {
+          chosen = index
+          drawn = way
+        }
+      }
+    }
+
+    _ = left.remove(chosen)
+    hops.push(F64(squared_hop(pen, positions[drawn.start])).sqrt())
+    pen = positions[drawn.end]
+    trails.push(drawn)
+  }
+
+  expect found.trails == trails
+  expect found.hops == hops and found.total == hops.sum()
+  expect found.unbalanced == plain.unbalanced and found.pieces == plain.pieces
+  expect found.is_circuit() == (plain.trails.size == 1 and plain.trails[0].is_closed)
+}
+
+fn squared_hop(from: Position, to: Position) -> Int {
+  (to.x - from.x).pow(2) + (to.y - from.y).pow(2)
+}
+
+// These are in the order that the plain cover reaches their starts.
+fn ways_to_draw(trail: Stroke, kind: Kind) -> List<Stroke> {
+  if trail.is_closed {
+    return List.filled_by(trail.steps.size, at => {
+      step = trail.steps[at]
+      node = if step.direction is :forward { step.edge.0 } else { step.edge.1 }
+      Trail {
+        start: node,
+        end: node,
+        is_closed: true,
+        steps: trail.steps[at..] + trail.steps[..at],
+      }
+    })
+  }
+
+  if kind is :directed { return [trail] }
+  steps = trail.steps.reversed().map(step => {
+    is_forward = step.edge.0 == step.edge.1 or step.direction is :backward
+    Step<Pair> { ..step, direction: if is_forward { :forward } else { :backward } }
+  })
+
+  [trail, Trail { start: trail.end, end: trail.start, is_closed: false, steps }]
+}

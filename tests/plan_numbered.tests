@@ -1,0 +1,111 @@
+import euler { Kind, OutOfRange, Plan, Position, UnknownNode }
+import random
+import ./model { Pair }
+import ./pen
+
+const limit = 1_000_000_000
+const origin = Position { x: 0, y: 0 }
+
+fn at(x: Int, y: Int) -> Position { Position { x, y } }
+
+fn plan(edges: [Pair], kind: Kind, positions: [Position], home: Position) -> Plan<Pair, Int> {
+  euler.plan_numbered(edges, kind, positions.size, edge => edge, node => positions[node], home)
+}
+
+fn ends_of(found: Plan<Pair, Int>) -> List<Pair> {
+  found.trails.map(trail => (trail.start, trail.end))
+}
+
+fn expect_same_as_model(edges: [Pair], kind: Kind, positions: [Position], home: Position) {
+  found = plan(edges, kind, positions, home)
+  model.expect_valid(edges, kind, found.trails)
+  plain = euler.cover_numbered(edges, kind, positions.size, edge => edge)
+  pen.expect_nearest_first(plain, kind, positions, home, found)
+}
+
+const five_nodes: List<Position> = [at(0, 0), at(6, 0), at(9, 0), at(6, 0), at(limit + 1, 0)]
+
+test "nodes that share a position keep their trails separate" {
+  found = plan([(0, 1), (2, 3)], :undirected, five_nodes, origin)
+  expect ends_of(found) == [(0, 1), (3, 2)] and found.total == 0.0
+}
+
+test "an unknown node is reported first, then the home, and then a node's position" {
+  edges: List<Pair> = [(0, 1), (2, 3), (3, 4)]
+  far_home = at(0, -limit - 1)
+  expect plan(edges, :undirected, five_nodes, origin) fails :node(4)
+  expect plan(edges, :undirected, five_nodes, far_home) fails :home
+  expect plan(edges + [(0, 5)], :undirected, five_nodes, far_home) fails UnknownNode {
+    index: 3,
+    node: 5,
+  }
+}
+
+test "the lowest node that's out of range is named, even in the middle of a trail" {
+  bad = each(limit + 1, -limit - 1, Int.max_value(), Int.min_value())
+  outside = each(at(bad, 0), at(0, bad))
+  positions = [outside, origin, outside, outside]
+  expect plan([(3, 2), (2, 1)], each(Kind.all), positions, origin) fails :node(2)
+  expect plan([], :directed, positions, outside) fails :home
+}
+
+expect "{OutOfRange<Int>.home}" == "the pen's home is out of range"
+expect "{OutOfRange<Int>.node(4)}" == "the position of node 4 is out of range"
+
+test "no edges need no trails and no hops" {
+  found = plan([], each(Kind.all), five_nodes, at(3, 4))
+  expect found == Plan { trails: [], hops: [], total: 0.0, unbalanced: [], pieces: [] }
+  expect not found.is_circuit()
+}
+
+test "a hop may cross the whole sheet" {
+  found = plan([(0, 0)], each(Kind.all), [at(limit, -limit)], at(-limit, limit))
+  expect found.hops == [8e18.sqrt()]
+}
+
+test "nearness is exact where floats would tie" {
+  positions = [at(limit, 1), at(limit, 0)]
+  expect ends_of(plan([(0, 0), (1, 1)], :directed, positions, at(-limit, 0))) == [(1, 1), (0, 0)]
+}
+
+test "a start beats an end at the same distance" {
+  expect ends_of(plan([(1, 0)], :undirected, [at(3, 4), at(0, 5)], origin)) == [(0, 1)]
+}
+
+test "a node that's visited twice is entered at its first visit" {
+  positions = [at(9, 0), at(1, 0), at(5, 5)]
+  found = plan([(0, 1), (1, 2), (2, 1), (1, 0)], :directed, positions, origin)
+  expect found.trails[0].steps.map(step => step.index) == [1, 2, 3, 0]
+}
+
+// With few nodes on a small sheet, edges often meet and distances often tie.
+type Node = Int where 0 <= it < 9
+type Near = Int where -2 <= it <= 2
+
+test "a small plan is the model's" (
+  pairs: List<(Node, Node)>,
+  places: [(Near, Near); 10],
+  kind: Kind,
+) {
+  positions = places.map(((x, y)) => at(x, y))
+  edges = pairs.map(((from, to)) => (Int(from), Int(to)))
+  expect_same_as_model(edges, kind, positions[..9], positions[9])
+}
+
+// How far apart nodes are, from all at one position to anywhere in range.
+const reaches: List<Int> = [0, 1, 4, 30, limit]
+
+type Reach = Int where 0 <= it < 5
+
+test "a plan of many open and closed trails is the model's" (seed: u64, reach: Reach, kind: Kind) {
+  var rng = random.new(seed)
+  far = reaches[reach]
+  positions =
+    List.filled_by(201, _ => at(rng.below(2 * far + 1) - far, rng.below(2 * far + 1) - far))
+
+  // The first hundred nodes are joined at random, and the rest in rings of four.
+  var edges = List<Pair>.filled_by(80, _ => (rng.below(100), rng.below(100)))
+  for node in 100..200 { edges.push((node, node - node % 4 + (node + 1) % 4)) }
+  rng.shuffle(edit edges)
+  expect_same_as_model(edges, kind, positions[..200], positions[200])
+}
