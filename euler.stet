@@ -4,7 +4,7 @@
 pub module
 
 import ./core/graph { Graph, Link, Move, Route, edge_of, is_forward }
-import ./core/joints { is_unbroken }
+import ./core/joints { refuse_jumps }
 import ./core/numbering { Numbering, number_nodes }
 import ./core/promises { input_of, is_less }
 import ./core/sheet { Point }
@@ -93,17 +93,7 @@ pub fn cover<Edge: Copy, Node: Copy>(
     names.are_first(input, is_before, nodes, numbered, found)
   }
 
-  prove every trail in found.trails { joints.is_made_of(input, trail) }
-  for trail in found.trails {
-    is_sound = is_unbroken(trail, mentions, is_before)
-
-    // A valid order is never refused.
-    prove if is_order { is_sound }
-    if not is_sound {
-      panic("is_before isn't a valid order on these nodes, as when a float is NaN")
-    }
-  }
-
+  refuse_jumps(found.trails, mentions, is_before)
   found
 }
 
@@ -187,9 +177,33 @@ OutOfRange<Node: Shown> is Shown {
   }
 }
 
-// Plans the trails of `cover_numbered` for a pen that begins at `home`, and each time hops to the
-// nearest place where a trail not yet drawn may begin. `position` is called once for each node that
-// has an edge.
+// Plans the trails of `cover` for a pen that begins at `home`, and each time hops to the nearest
+// place where a trail not yet drawn may begin. `position` is called once for each node. A failure
+// can't hold a borrow, so if your nodes borrow from the edges, pass a `name` that makes a copy for
+// OutOfRange, such as `node => "{node}"`.
+pub fn plan<Edge: Copy, Node: Copy, Name: Owned>(
+  edges: [Edge],
+  kind: Kind,
+  ends: fn(Edge) -> (Node, Node),
+  is_before: fn(Node, Node) -> Bool,
+  position: fn(Node) -> Position,
+  home: Position,
+  name: fn(Node) -> Name = unchanged,
+) -> Plan<Edge, Node> fails OutOfRange<Name> {
+  Numbering { nodes, links, mentions } = number_nodes(edges, ends, is_before)
+  numbered = Graph { kind, node_count: nodes.size, links }
+  pen = point_at(home) else fail OutOfRange<Name>.home
+  points = checked_points(nodes, numbered, position, name)
+  found = plan_graph(edges, nodes, numbered, points, pen)
+  refuse_jumps(found.trails, mentions, is_before)
+  found
+}
+
+// The default for `name`.
+pub fn unchanged<Node: Copy>(node: Node) -> Node { node }
+
+// Plans the trails of `cover_numbered` in the same way. `position` is called once for each node
+// that has an edge.
 pub fn plan_numbered<Edge: Copy>(
   edges: [Edge],
   kind: Kind,
@@ -201,7 +215,7 @@ pub fn plan_numbered<Edge: Copy>(
   numbered = Graph { kind, node_count, links: checked_links(edges, node_count, ends) }
   nodes = List<Int>.filled_by(node_count, node => node)
   pen = point_at(home) else fail OutOfRange<Int>.home
-  points = checked_points(nodes, numbered, position, node => node)
+  points = checked_points(nodes, numbered, position, unchanged)
   plan_graph(edges, nodes, numbered, points, pen)
 }
 

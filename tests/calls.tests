@@ -1,5 +1,5 @@
 // How often the caller's own functions are called. They may be slow, or have effects.
-import euler { Kind }
+import euler { Kind, Position }
 import random
 
 const node_count = 5
@@ -10,6 +10,12 @@ type Node = Int where 0 <= it < node_count
 fn ask(pairs: [(Node, Node)], index: Int, edit asked: List<Int>) -> (Int, Int) {
   asked.push(index)
   (pairs[index].0, pairs[index].1)
+}
+
+// The same for a node's position.
+fn place(node: Int, edit placed: List<Int>) -> Position {
+  placed.push(node)
+  Position { x: node, y: 0 }
 }
 
 test "cover asks for each edge's ends once" (pairs: List<(Node, Node)>, kind: Kind) {
@@ -24,6 +30,39 @@ test "cover_numbered asks for each edge's ends once" (pairs: List<(Node, Node)>,
   var asked = List<Int>()
   _ = euler.cover_numbered(edges, kind, node_count, edge => ask(pairs, edge, edit asked))
   expect asked.sorted() == edges
+}
+
+test "a plan asks once for each edge's ends, and for the position of each node with an edge" (
+  pairs: List<(Node, Node)>,
+  kind: Kind,
+  is_numbered: Bool,
+) {
+  edges = List<Int>.filled_by(pairs.size, index => index)
+  var asked = List<Int>(), placed = List<Int>()
+  home = Position { x: 0, y: 0 }
+  _ = if is_numbered {
+    euler.plan_numbered(
+      edges,
+      kind,
+      node_count,
+      edge => ask(pairs, edge, edit asked),
+      node => place(node, edit placed),
+      home,
+    )
+  } else {
+    euler.plan(
+      edges,
+      kind,
+      edge => ask(pairs, edge, edit asked),
+      (a, b) => a < b,
+      node => place(node, edit placed),
+      home,
+    )
+  }
+
+  expect asked.sorted() == edges
+  expect placed.sorted()
+    == Set.of(pairs.flat_map(pair => [Int(pair.0), Int(pair.1)])).keys().sorted()
 }
 
 test "a refused edge isn't asked about again" {

@@ -1,5 +1,5 @@
 // Orders that aren't valid on the ends that they're given, because of the data or of a slip.
-import euler { Kind }
+import euler { Kind, Position, Trail }
 import sim
 import tasks
 
@@ -8,10 +8,15 @@ type Stroke = (Point, Point)
 
 const nan = 0.0 / 0.0
 
+const home = Position { x: 0, y: 0 }
+
 fn expect_refused(strokes: [Stroke], is_before: fn(Point, Point) -> Bool) {
   kind = each(Kind.all)
-  sim.allow_panics(1)
+  sim.allow_panics(2)
   expect tasks.isolated(() => euler.cover(strokes, kind, stroke => stroke, is_before)) fails
+  expect tasks.isolated(() => {
+    euler.plan(strokes, kind, stroke => stroke, is_before, _ => home, home)
+  }) fails tasks.StopReport { .. }
 }
 
 test "a NaN doesn't make a circuit of strokes that don't meet" {
@@ -46,21 +51,51 @@ fn is_same<Node>(a: Node, b: Node, is_before: fn(Node, Node) -> Bool) -> Bool {
   not is_before(a, b) and not is_before(b, a)
 }
 
-// Only a faulty order may be refused. A cover that's returned has each edge once, and no jump.
+type Call = cover | plan
+
+fn Call.trails<Node: Copy + Owned>(
+  self,
+  edges: [(Node, Node)],
+  kind: Kind,
+  is_before: fn(Node, Node) -> Bool,
+) -> List<Trail<(Node, Node), Node>> {
+  if self is :cover {
+    return euler.cover(edges, kind, edge => edge, is_before).trails
+  }
+
+  // Each node is nearer to home than the one before it, so that trails are turned and restarted.
+  var x = 1_000_000
+  found = euler.plan(
+    edges,
+    kind,
+    edge => edge,
+    is_before,
+    _ => {
+      x -= 1
+      Position { x, y: 0 }
+    },
+    home,
+  )
+
+  found.trails
+}
+
+// Only a faulty order may be refused. Trails that are returned have each edge once, and no jump.
 fn expect_no_jump<Node: Copy + Owned>(
   edges: [(Node, Node)],
   kind: Kind,
   is_before: fn(Node, Node) -> Bool,
 ) {
+  call = each(Call.all)
   sim.allow_panics(1)
-  found = tasks.isolated(() => euler.cover(edges, kind, edge => edge, is_before)) catch _ {
+  trails = tasks.isolated(() => call.trails(edges, kind, is_before)) catch tasks.StopReport(_) {
     expect not is_valid(edges.flat_map(edge => [edge.0, edge.1]), is_before)
     return
   }
 
-  indexes = found.trails.flat_map(trail => trail.steps.map(step => step.index))
+  indexes = trails.flat_map(trail => trail.steps.map(step => step.index))
   expect indexes.sorted() == List<Size>.filled_by(edges.size, index => index)
-  for trail in found.trails {
+  for trail in trails {
     var at = trail.start
     for step in trail.steps {
       expect kind is :undirected or step.direction is :forward
