@@ -8,3 +8,20 @@ pub data Point { x: Coordinate, y: Coordinate }
 pub fn squared_distance(a: Point, b: Point) -> Int {
   (a.x - b.x) * (a.x - b.x) + (a.y - b.y) * (a.y - b.y)
 }
+
+// A rectangle, with its edges.
+pub data Area { low: Point, high: Point }
+
+pub fn Area.is_wide(self) -> Bool { @high.x - @low.x >= @high.y - @low.y }
+
+// The smallest area that has both.
+pub fn Area.joined(self, other: Area) -> Area {
+  Area {
+    low: Point { x: min(@low.x, other.low.x), y: min(@low.y, other.low.y) },
+    high: Point { x: max(@high.x, other.high.x), y: max(@high.y, other.high.y) },
+  }
+}
+
+pub fn Area.nearest_to(self, point: Point) -> Point {
+  Point { x: max(@low.x, min(point.x, @high.x)), y: max(@low.y, min(point.y, @high.y)) }
+}
