@@ -11,7 +11,7 @@ pub data Hop { squared_length: Int, route: Size, offset: Size }
 Hop is Ordered
 
 // A drawn route's entrances stay until a search comes across them. Bounds are none once it's empty.
-pub type Tree { bounds: Bounds?, content: Content }
+pub type Tree { bounds: Bounds?, clearing: Clearing, content: Content }
 
 type Content = leaf(List<Entrance>) | fork(Tree, Tree)
 
@@ -19,13 +19,20 @@ type Content = leaf(List<Entrance>) | fork(Tree, Tree)
 // search would have to look at every entrance of many that share a point.
 data Bounds { area: Area, earliest: (Size, Size) }
 
+// A circle with no entrance inside it, around the pen as it was at the last search. An area's
+// corners stick out toward the pen, so by areas alone, a pen that keeps coming back to about the
+// same place would look again at all that's nearly the nearest.
+data Clearing { center: Point, squared_radius: Int }
+
+const no_clearing = Clearing { center: Point { x: 0, y: 0 }, squared_radius: 0 }
+
 const leaf_size = 16
 
 // Reorders the entrances as it goes. It halves them at each level, so the recursion is shallow.
 pub fn Tree.of(edit entrances: [Entrance]) -> Tree {
   bounds = bounds_of(entrances)
   if entrances.size <= leaf_size or bounds is not some(all) {
-    return Tree { bounds, content: :leaf(entrances.list()) }
+    return Tree { bounds, clearing: no_clearing, content: :leaf(entrances.list()) }
   }
 
   half = entrances.size / 2
@@ -35,20 +42,19 @@ pub fn Tree.of(edit entrances: [Entrance]) -> Tree {
     sorted.select_nth(edit entrances, half, (a, b) => a.point.y < b.point.y)
   }
 
-  Tree { bounds, content: :fork(Tree.of(edit entrances[..half]), Tree.of(edit entrances[half..])) }
+  content = Content.fork(Tree.of(edit entrances[..half]), Tree.of(edit entrances[half..]))
+  Tree { bounds, clearing: no_clearing, content }
 }
 
 // Lowers `best` to the least hop from the pen to an entrance of a route that isn't drawn.
 pub fn Tree.search(edit self, pen: Point, is_drawn: [Bool], edit best: Hop?) {
   if not is_better(@least_possible(pen), best) { return }
+  var least: Hop? = none
   match edit @content {
     :leaf(entrances) => {
       entrances.retain(entrance => not is_drawn[entrance.route])
-      for entrance in entrances {
-        hop = hop_to(entrance, pen)
-        if is_better(hop, best) { best = hop }
-      }
-
+      for entrance in entrances { least = lesser(least, hop_to(entrance, pen)) }
+      best = lesser(best, least)
       @bounds = bounds_of(entrances)
     }
     :fork(low, high) => {
@@ -60,16 +66,23 @@ pub fn Tree.search(edit self, pen: Point, is_drawn: [Bool], edit best: Hop?) {
         high.search(pen, is_drawn, edit best)
       }
 
+      least = lesser(low.least_possible(pen), high.least_possible(pen))
       @bounds = joined(low.bounds, high.bounds)
     }
+  }
+
+  if least is some(hop) {
+    @clearing = Clearing { center: pen, squared_radius: hop.squared_length }
   }
 }
 
 // No hop into the tree is less than this.
 fn Tree.least_possible(self, pen: Point) -> Hop? {
   bounds = try @bounds
+  by_area = squared_distance(pen, bounds.area.nearest_to(pen))
+  by_clearing = @clearing.squared_radius + bounds.area.least_change(@clearing.center, pen)
   (route, offset) = bounds.earliest
-  Hop { squared_length: squared_distance(pen, bounds.area.nearest_to(pen)), route, offset }
+  Hop { squared_length: max(by_area, by_clearing), route, offset }
 }
 
 fn hop_to(entrance: Entrance, pen: Point) -> Hop {
@@ -79,6 +92,10 @@ fn hop_to(entrance: Entrance, pen: Point) -> Hop {
 
 // Any hop is better than none.
 fn is_better(hop: Hop?, other: Hop?) -> Bool { hop is some(a) and (other is not some(b) or a < b) }
+
+fn lesser(one: Hop?, other: Hop?) -> Hop? {
+  if is_better(other, one) { other } else { one }
+}
 
 fn bounds_of(entrances: [Entrance]) -> Bounds? {
   var bounds: Bounds? = none

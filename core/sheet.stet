@@ -25,3 +25,14 @@ pub fn Area.joined(self, other: Area) -> Area {
 pub fn Area.nearest_to(self, point: Point) -> Point {
   Point { x: max(@low.x, min(point.x, @high.x)), y: max(@low.y, min(point.y, @high.y)) }
 }
+
+// The least that the squared distance to a point of the area changes by, when the pen moves. The
+// change is linear in that point, so it's least at the corner that the pen moves toward.
+pub fn Area.least_change(self, from: Point, to: Point) -> Int {
+  corner = Point {
+    x: if to.x > from.x { @high.x } else { @low.x },
+    y: if to.y > from.y { @high.y } else { @low.y },
+  }
+
+  squared_distance(to, corner) - squared_distance(from, corner)
+}

@@ -1,5 +1,6 @@
 import euler { Kind, OutOfRange, Plan, Position, UnknownNode }
 import random
+import ../bench/drawings { Drawing }
 import ./model { Pair }
 import ./pen
 
@@ -108,4 +109,13 @@ test "a plan of many open and closed trails is the model's" (seed: u64, reach: R
   for node in 100..200 { edges.push((node, node - node % 4 + (node + 1) % 4)) }
   rng.shuffle(edit edges)
   expect_same_as_model(edges, kind, positions[..200], positions[200])
+}
+
+// In several of these the pen keeps coming back, so a search leans on what earlier ones found.
+test "a plan of each kind of drawing is the model's" {
+  lines = each(Drawing.all).lines(300)
+  points = Set.of(lines.flat_map(line => [line.0, line.1])).keys()
+  numbers = Map.of_pairs(List.filled_by(points.size, number => (points[number], number)))
+  edges = lines.map(line => (numbers[line.0], numbers[line.1]))
+  expect_same_as_model(edges, each(Kind.all), points.map(((x, y)) => at(x, y)), origin)
 }

@@ -1,0 +1,80 @@
+// Drawings of any size, in shapes that punish a search for the nearest trail.
+import math { tau }
+import random { Rng }
+
+pub type Point = (Int, Int)
+pub type Line = (Point, Point)
+
+const limit = 1_000_000_000
+
+pub type Drawing =
+  // Rows of dashes, where most hops tie with another.
+  | rows
+  | scattered_dashes
+  | scattered_boxes
+  // A grid of cells would have nearly everything in a few of them.
+  | clusters
+  // A tree that took turns between the axes would waste half its levels on the first.
+  | upright_line
+  | slanted_line
+  // Every line begins at one point, so only the order of the trails tells them apart.
+  | burst
+  // Every line ends at one point, so if they're directed, the pen searches from there each time.
+  | funnel
+  // The same from a circle, where every start is about as near as any other.
+  | wheel
+  // If these are directed, each search is from far away, and many starts are nearly the nearest.
+  | between_clusters
+  | hatching
+  // The same from a new place each time.
+  | circle_to_anywhere
+  | slant_to_anywhere
+  // One closed trail, with an entrance for each edge.
+  | ring
+
+// Makes a drawing of about this many lines.
+pub fn Drawing.lines(self, size: Size) -> List<Line> {
+  var rng = random.new(1)
+  side = size.isqrt()
+  if self is :scattered_boxes {
+    return List.filled_by(size / 4, _ => around((0, 0), limit - 9, edit rng)).flat_map(box_at)
+  }
+
+  centers = List.filled_by(100, _ => around((0, 0), limit - 9_000, edit rng))
+  List<Line>.filled_by(size, at => match self {
+    :rows => dash_at((2 * (at % side), 3 * (at / side)))
+    :scattered_dashes | :scattered_boxes => dash_at(around((0, 0), limit - 9, edit rng))
+    :clusters => dash_at(around(centers[at % centers.size], 300, edit rng))
+    :upright_line => ((0, rng.below(limit)), (0, rng.below(limit)))
+    :slanted_line => ((3 * at, 3 * at), (3 * at + 1, 3 * at + 1))
+    :burst => ((0, 0), around((0, 0), limit, edit rng))
+    :funnel => (around((0, 0), limit, edit rng), (0, 0))
+    :wheel => (on_circle(at, size), (0, 0))
+    :between_clusters => (around(centers[0], 9_000, edit rng), around(centers[1], 9_000, edit rng))
+    :hatching => ((at, at), (at + 10 * size, at - 10 * size))
+    :circle_to_anywhere => (on_circle(at, size), around((0, 0), limit / 2, edit rng))
+    :slant_to_anywhere => ((at, at), around((0, 0), size, edit rng))
+    :ring => (on_circle(at, size), on_circle((at + 1) % size, size))
+  })
+}
+
+fn around(center: Point, reach: Int, edit rng: Rng) -> Point {
+  (center.0 - reach + rng.below(2 * reach + 1), center.1 - reach + rng.below(2 * reach + 1))
+}
+
+fn on_circle(at: Int, count: Int) -> Point {
+  angle = tau * F64(at) / F64(count)
+  (scaled(angle.cos()), scaled(angle.sin()))
+}
+
+fn scaled(fraction: F64) -> Int {
+  (fraction * F64(limit)).round().to_int() else panic("a sine is finite")
+}
+
+fn dash_at(start: Point) -> Line { (start, (start.0 + 1, start.1)) }
+
+fn box_at(corner: Point) -> List<Line> {
+  (x, y) = corner
+  corners = [(x, y), (x + 9, y), (x + 9, y + 9), (x, y + 9)]
+  List<Line>.filled_by(4, at => (corners[at], corners[(at + 1) % 4]))
+}
