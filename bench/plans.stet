@@ -1,0 +1,104 @@
+// Plans drawings of a million lines within a limit on CPU time, checks each plan, and prints the
+// times. The arguments name the drawings, and with none it plans them all.
+import euler { Kind, Plan, Position, Trail }
+import tasks
+import ./drawings { Drawing, Line, Point }
+
+type Problem = wrong_plan(Drawing) | stopped(Drawing, tasks.StopReport) | usage
+
+Problem is Shown {
+  fn text(self) -> LogLine {
+    match self {
+      :wrong_plan(drawing) => "the plan of {drawing.name} is wrong"
+      :stopped(drawing, report) => "the plan of {drawing.name} didn't finish: {report}"
+      :usage => "give the names of drawings in drawings.stet"
+    }
+  }
+}
+
+const home: Point = (0, 0)
+
+// Each is a small part of what quadratic work would need.
+table cpu_limit(drawing: Drawing) -> Duration {
+  // The owner set this limit.
+  :rows                                     => 10s
+  // README.md names these as much slower.
+  :circle_to_anywhere or :slant_to_anywhere => 300s
+  else                                      => 25s
+}
+
+fn at(point: Point) -> Position { Position { x: point.0, y: point.1 } }
+
+fn squared_hop(from: Point, to: Point) -> Int { (to.0 - from.0).pow(2) + (to.1 - from.1).pow(2) }
+
+fn may_begin_within(trail: Trail<Line, Point>, kind: Kind, pen: Point, squared: Int) -> Bool {
+  if trail.is_closed {
+    return trail.steps.any(
+      step => min(squared_hop(pen, step.edge.0), squared_hop(pen, step.edge.1)) < squared
+    )
+  }
+
+  squared_hop(pen, trail.start) < squared
+    or (kind is :undirected and squared_hop(pen, trail.end) < squared)
+}
+
+// Checks every step and the length of every hop, and that a sample of the hops are the shortest.
+fn is_right(lines: [Line], kind: Kind, found: Plan<Line, Point>) -> Bool {
+  var is_seen = List.filled(lines.size, false), pen = home
+  for index, trail in found.trails {
+    squared = squared_hop(pen, trail.start)
+    if found.hops[index] != F64(squared).sqrt() { return false }
+    if index % 50_000 == 0
+        and found.trails[index..].any(later => may_begin_within(later, kind, pen, squared)) {
+      return false
+    }
+
+    pen = trail.start
+    for step in trail.steps {
+      (first, second) = lines[step.index]
+      (from, to) = if step.direction is :forward { (first, second) } else { (second, first) }
+      is_wrong_way = kind is :directed and step.direction is :backward
+      if is_seen[step.index] or from != pen or is_wrong_way { return false }
+      is_seen[step.index] = true
+      pen = to
+    }
+  }
+
+  not is_seen.has(false)
+}
+
+// Whether the pen goes right along the first of a thousand rows, left along the next, and so on.
+fn goes_to_and_fro(found: Plan<Line, Point>) -> Bool {
+  for index, trail in found.trails {
+    (row, done) = (index / 1000, index % 1000)
+    if trail.start != (if row % 2 == 0 { 2 * done } else { 1999 - 2 * done }, 3 * row) {
+      return false
+    }
+  }
+
+  found.trails.size == 1_000_000 and found.total == 1_001_997.0
+}
+
+fn run(drawing: Drawing, lines: [Line], kind: Kind) {
+  ms = tasks.isolated(limits: tasks.Limits { cpu: :total(cpu_limit(drawing)) }, () => {
+    start = Clock.monotonic()
+    found = euler.plan(lines, kind, line => line, (a, b) => a < b, at, at(home))
+    elapsed = Clock.monotonic() - start
+    is_wrong_rows = drawing is :rows and kind is :undirected and not goes_to_and_fro(found)
+    if is_wrong_rows or not is_right(lines, kind, found) { fail Problem.wrong_plan(drawing) }
+    elapsed.ms()
+  }) catch tasks.StopReport(report) {
+    fail Problem.stopped(drawing, report)
+  }
+
+  Console.print("{drawing.name}, {kind.name}: {ms} ms")
+}
+
+fn main() {
+  named = Env.args().map(arg => Drawing.from_name(arg.utf8_lossy()) else fail Problem.usage)
+  for drawing in Drawing.all {
+    if not named.is_empty() and not named.has(drawing) { continue }
+    lines = drawing.lines(1_000_000)
+    for kind in Kind.all { run(drawing, lines, kind) }
+  }
+}
