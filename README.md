@@ -1,6 +1,6 @@
 # euler
 
-Covers every edge of a directed or undirected multigraph exactly once, with the fewest possible trails, by Hierholzer's algorithm. If a single circuit exists, that's the result. If not, it names the nodes that prevent one. Loops and parallel edges are fine.
+Covers every edge of a directed or undirected multigraph exactly once, with the fewest possible trails, by Hierholzer's algorithm. If a single circuit exists, that's the result. If not, it names the nodes that prevent one. Loops and parallel edges are fine. For a plotter, it can also [plan](#plans) the pen's way from trail to trail.
 
 Add it to a Stet program with `stet add DIR local/euler`, where DIR is this folder. This program chains overlapping fragments, each of which is an edge from its first two letters to its last two:
 
@@ -48,7 +48,60 @@ With no edges, all three lists are empty and `is_circuit()` is false.
 
 The same input always gives the same cover. Open trails come first and then closed ones, each in the order of their starting nodes.
 
-Nothing recurses. On a small server, a million edges took from under 0.1 s for one long path to about 0.7 s for a sparse random graph. Ten million took 10 to 20 times as long.
+A plain cover doesn't recurse. On a small server, a million edges took from under 0.1 s for one long path to about 0.7 s for a sparse random graph. Ten million took 10 to 20 times as long.
+
+## Plans
+
+A cover's trails come in the order of their nodes, so a lifted pen crosses the sheet again and again. A plan has the same trails in drawing order. The pen begins at home, and each time hops to the nearest place where a trail not yet drawn may begin. This program draws three rows to and fro:
+
+```stet
+import local/euler { Position }
+
+fn main() {
+  rows = [((0, 0), (10, 0)), ((0, 1), (10, 1)), ((0, 2), (10, 2))]
+  home = Position { x: 0, y: 0 }
+  plan = euler.plan(rows, :undirected, row => row, (a, b) => a < b, ((x, y)) => Position { x, y }, home)
+  for index, trail in plan.trails {
+    Console.print("hop {plan.hops[index]}, draw {trail.start} to {trail.end}")
+  }
+
+  Console.print("{plan.total} in all")
+}
+```
+
+```text
+hop 0, draw (0, 0) to (10, 0)
+hop 1, draw (10, 1) to (0, 1)
+hop 1, draw (0, 2) to (10, 2)
+2 in all
+```
+
+The calls are `plan(edges, kind, ends, is_before, position, home)` and `plan_numbered(edges, kind, node_count, ends, position, home)`. `position(node)` is called once for each node that has an edge. Different nodes may share a position, and their trails stay separate. Both calls return a `Plan`:
+
+| Member | What it is |
+|-|-|
+| `trails` | In drawing order. Each one's `start`, `end` and `steps` are as it's drawn |
+| `hops` | The length of the straight hop before each trail, as an F64 |
+| `total` | The sum of the hops. The pen doesn't return home |
+| `is_circuit()`, `unbalanced`, `pieces` | As in the plain cover |
+
+| A trail that's | May begin at |
+|-|-|
+| Open and directed | Its start |
+| Open and undirected | Either end. From the far end its steps are reversed and flipped, but a loop is still forward |
+| Closed | Any of its nodes. It goes round the same way, and ends where it began |
+
+Nearness is compared exactly. A tie goes to the trail that's earlier in the plain cover, and then to the place that the plain cover reaches first.
+
+**Nearest-first isn't always the shortest way.** The pen doesn't look ahead, so it can pass a trail by and have to come back. From home at 0, dots at 1, -2 and 4 on a line take 1 + 3 + 6 = 10, where going to -2 first takes 8.
+
+Coordinates run from -1,000,000,000 to 1,000,000,000. Any other fails with `OutOfRange`, which is `:home` if that's out of range, and otherwise `:node(node)` for the lowest such node. `UnknownNode` comes before either. A failure can't hold a borrow, so if your nodes borrow from the edges, tell `plan` how to copy one, as in `name: node => "{node}"`.
+
+### Its time
+
+On a small server, a million edges took 1 to 4 s as rows of dashes, scattered dashes or boxes, tight clusters far apart, all on one line, or all at one position. Directed lines that all end at one point took up to 6 s.
+
+**One kind of drawing is much slower:** directed trails whose starts crowd along a curve or a slanted line, and whose ends are scattered away from it. The pen then searches from a new place each time, and thousands of starts are nearly the nearest. A million such lines took 14 s from a slanted line, and 37 s from a circle. Undirected, they took 3 s.
 
 ## What's proved
 

@@ -1,5 +1,6 @@
-// Plans a drawing for a pen plotter, so that the pen is lifted as seldom as possible.
-import euler
+// Plans a drawing for a pen plotter, so that the pen is lifted as seldom as possible, and then goes
+// to the nearest stroke.
+import euler { Position }
 
 data Point { x: Int, y: Int }
 Point is Ordered
@@ -14,11 +15,17 @@ fn line(x1: Int, y1: Int, x2: Int, y2: Int) -> Line {
   Line { from: Point { x: x1, y: y1 }, to: Point { x: x2, y: y2 } }
 }
 
+const home = Position { x: 7, y: 0 }
+
+fn position(point: Point) -> Position { Position { x: point.x, y: point.y } }
+
 fn plot(title: Str, lines: [Line]) {
-  plan = euler.cover(lines, :undirected, each => (each.from, each.to), (a, b) => a < b)
-  Console.print("{title}: {plan.trails.size.with_noun("stroke", "strokes")}")
-  for trail in plan.trails {
-    var stroke = "  pen down at {trail.start}, to"
+  plan =
+    euler.plan(lines, :undirected, each => (each.from, each.to), (a, b) => a < b, position, home)
+  strokes = plan.trails.size.with_noun("stroke", "strokes")
+  Console.print("{title}: {strokes}, and {plan.total.to_fixed(1)} with the pen up")
+  for index, trail in plan.trails {
+    var stroke = "  hop {plan.hops[index].to_fixed(1)}, pen down at {trail.start}, to"
     for step in trail.steps {
       point = if step.direction is :forward { step.edge.to } else { step.edge.from }
       stroke.add(" {point}")
