@@ -1,6 +1,6 @@
 // The places where routes may begin, in a k-d tree that finds the nearest one to the pen.
 import sorted
-import ./sheet { Area, Point, squared_distance }
+import ./sheet { Area, Point, is_inside, separation, squared_distance }
 
 // The plain cover reaches this point after `offset` moves of the route with this index.
 pub data Entrance { point: Point, route: Size, offset: Size }
@@ -12,6 +12,11 @@ Hop is Ordered
 
 // A drawn route's entrances stay until a search comes across them. Bounds are none once it's empty.
 pub type Tree { bounds: Bounds?, clearing: Clearing, content: Content }
+  claim is_bounded(items_in(@content), @bounds)
+  claim every entrance in items_in(@content) {
+    separation(@clearing.center, entrance.point) >= @clearing.squared_radius
+  }
+  claim @clearing.squared_radius >= 0
 
 type Content = leaf(List<Entrance>) | fork(Tree, Tree)
 
@@ -30,30 +35,69 @@ const leaf_size = 16
 
 // Reorders the entrances as it goes. It halves them at each level, so the recursion is shallow.
 pub fn Tree.of(edit entrances: [Entrance]) -> Tree {
+  decreases entrances.size
+  claim terminates
+  claim never panics except ["deep recursion"]
+  claim every entrance: Entrance {
+    result.items().has(entrance) == (old entrances).has(entrance)
+  }
+
   bounds = bounds_of(entrances)
   if entrances.size <= leaf_size or bounds is not some(all) {
     return Tree { bounds, clearing: no_clearing, content: :leaf(entrances.list()) }
   }
 
   half = entrances.size / 2
-  if all.area.is_wide() {
-    sorted.select_nth(edit entrances, half, (a, b) => a.point.x < b.point.x)
-  } else {
-    sorted.select_nth(edit entrances, half, (a, b) => a.point.y < b.point.y)
+  spec given = entrances
+  is_wide = all.area.is_wide()
+  sorted.select_nth(edit entrances, half, (a, b) => {
+    if is_wide { a.point.x < b.point.x } else { a.point.y < b.point.y }
+  })
+
+  spec halved = entrances
+  prove is_permutation(halved, given)
+  proof permutation_has_same_items(halved, given)
+  prove every entrance: Entrance { halved.has(entrance) == given.has(entrance) }
+  prove every entrance: Entrance {
+    halved.has(entrance) == (halved[..half].has(entrance) or halved[half..].has(entrance))
   }
 
-  content = Content.fork(Tree.of(edit entrances[..half]), Tree.of(edit entrances[half..]))
+  low = Tree.of(edit entrances[..half])
+  prove entrances[half..] == halved[half..]
+  high = Tree.of(edit entrances[half..])
+  content = Content.fork(low, high)
+  prove every entrance: Entrance { items_in(content).has(entrance) == given.has(entrance) }
+  prove every entrance in items_in(content) { given.has(entrance) }
+  prove items_in(content).has(given[0])
   Tree { bounds, clearing: no_clearing, content }
 }
 
 // Lowers `best` to the least hop from the pen to an entrance of a route that isn't drawn.
 pub fn Tree.search(edit self, pen: Point, is_drawn: [Bool], edit best: Hop?) {
+  proved require every entrance in @items() { entrance.route < is_drawn.size }
+  claim terminates
+  claim never panics except ["deep recursion"]
+
+  // Only the entrances of drawn routes are dropped.
+  claim every entrance in @items() { (old self).items().has(entrance) }
+  claim every entrance in (old self).items() { is_drawn[entrance.route] or @items().has(entrance) }
+
+  // The best hop is a real one, and no other is less.
+  claim best == old best or any entrance in (old self).items() {
+    not is_drawn[entrance.route] and best is some(hop) and is_hop_to(hop, entrance, pen)
+  }
+
+  claim not is_better(old best, best)
+  claim every entrance in (old self).items() {
+    is_drawn[entrance.route] or is_floor(best, entrance, pen)
+  }
+
   if not is_better(@least_possible(pen), best) { return }
   var least: Hop? = none
   match edit @content {
     :leaf(entrances) => {
       entrances.retain(entrance => not is_drawn[entrance.route])
-      for entrance in entrances { least = lesser(least, hop_to(entrance, pen)) }
+      least = least_hop(entrances, pen)
       best = lesser(best, least)
       @bounds = bounds_of(entrances)
     }
@@ -78,11 +122,26 @@ pub fn Tree.search(edit self, pen: Point, is_drawn: [Bool], edit best: Hop?) {
 
 // No hop into the tree is less than this.
 fn Tree.least_possible(self, pen: Point) -> Hop? {
+  claim never panics
+  claim every entrance in @items() { is_floor(result, entrance, pen) }
+  claim if result is some(hop) { hop.squared_length >= 0 }
+
   bounds = try @bounds
   by_area = squared_distance(pen, bounds.area.nearest_to(pen))
   by_clearing = @clearing.squared_radius + bounds.area.least_change(@clearing.center, pen)
   (route, offset) = bounds.earliest
   Hop { squared_length: max(by_area, by_clearing), route, offset }
+}
+
+fn least_hop(entrances: [Entrance], pen: Point) -> Hop? {
+  claim every entrance in entrances { is_floor(result, entrance, pen) }
+  claim if result is some(hop) {
+    any entrance in entrances { is_hop_to(hop, entrance, pen) }
+  }
+
+  var least: Hop? = none
+  for entrance in entrances { least = lesser(least, hop_to(entrance, pen)) }
+  least
 }
 
 fn hop_to(entrance: Entrance, pen: Point) -> Hop {
@@ -98,8 +157,12 @@ fn lesser(one: Hop?, other: Hop?) -> Hop? {
 }
 
 fn bounds_of(entrances: [Entrance]) -> Bounds? {
+  claim is_bounded(entrances, result)
+
   var bounds: Bounds? = none
-  for each in entrances {
+  for _at, each in entrances {
+    invariant is_bounded(entrances[.._at], bounds)
+
     area = Area { low: each.point, high: each.point }
     bounds = joined(bounds, Bounds { area, earliest: (each.route, each.offset) })
   }
@@ -111,4 +174,35 @@ fn joined(one: Bounds?, other: Bounds?) -> Bounds? {
   a = one else return other
   b = other else return one
   Bounds { area: a.area.joined(b.area), earliest: min(a.earliest, b.earliest) }
+}
+
+// The claims above are written in terms of these definitions, which are never compiled.
+
+pub spec fn Tree.items(self) -> [Entrance] { items_in(@content) }
+
+spec fn items_in(content: Content) -> [Entrance] {
+  match content {
+    :leaf(entrances) => entrances
+    :fork(low, high) => items_in(low.content) + items_in(high.content)
+  }
+}
+
+spec fn is_bounded(entrances: [Entrance], bounds: Bounds?) -> Bool {
+  all = bounds else return entrances.size == 0
+  entrances.size > 0 and every each in entrances {
+    is_inside(each.point, all.area) and all.earliest <= (each.route, each.offset)
+  }
+}
+
+pub spec fn is_hop_to(hop: Hop, entrance: Entrance, pen: Point) -> Bool {
+  hop.squared_length == separation(pen, entrance.point)
+    and hop.route == entrance.route
+    and hop.offset == entrance.offset
+}
+
+// Whether there's a hop, and the hop to this entrance isn't less.
+pub spec fn is_floor(floor: Hop?, entrance: Entrance, pen: Point) -> Bool {
+  floor is some(hop)
+    and (hop.squared_length, hop.route, hop.offset)
+      <= (separation(pen, entrance.point), entrance.route, entrance.offset)
 }
