@@ -4,15 +4,17 @@
 pub module
 
 import ./core/graph { Graph, Link, Move, Route, edge_of, is_forward }
-import ./core/joints { refuse_jumps }
+import ./core/joints { is_unbroken, refuse_order }
 import ./core/numbering { Numbering, number_nodes }
-import ./core/promises { input_of, is_less }
+import ./core/promises { input_of, is_less, is_on_sheet }
 import ./core/sheet { Point }
 import ./core/solution { Solution, solve }
 import ./core/tour { nearest_first }
 import ./lemmas/answer { shows_route, shows_solution }
+import ./lemmas/hops { shows_points }
 import ./lemmas/names
-import ./lemmas/report
+import ./lemmas/report { is_in_use }
+import ./core/rules
 
 // Whether the edges are :directed, from their first end to their second, or :undirected.
 pub type Kind = graph.Kind
@@ -84,16 +86,24 @@ pub fn cover<Edge: Copy, Node: Copy>(
   Numbering { nodes, links, mentions } = number_nodes(edges, ends, is_before)
   numbered = Graph { kind, node_count: nodes.size, links }
   found = cover_graph(edges, nodes, numbered)
-  proof answer.keeps_each_edge(input, nodes, numbered, found)
+  proof answer.keeps_each_edge(input, nodes, numbered, solve(numbered), found)
   proof if is_order {
-    answer.is_a_cover(input, is_before, nodes, numbered, found)
-    answer.has_the_fewest_trails(input, is_before, nodes, numbered, found)
-    report.names_unbalanced(input, is_before, nodes, numbered, found)
-    report.names_pieces(input, is_before, nodes, numbered, found)
-    names.are_first(input, is_before, nodes, numbered, found)
+    answer.is_a_cover(input, is_before, nodes, numbered, solve(numbered), found)
+    answer.has_the_fewest_trails(input, is_before, nodes, numbered, solve(numbered), found)
+    report.names_unbalanced(input, is_before, nodes, numbered, solve(numbered), found)
+    report.names_pieces(input, is_before, nodes, numbered, solve(numbered), found)
+    names.are_first(input, is_before, nodes, numbered, solve(numbered), found)
   }
 
-  refuse_jumps(found.trails, mentions, is_before)
+  prove every trail in found.trails { joints.is_made_of(input, trail) }
+  for trail in found.trails {
+    is_sound = is_unbroken(trail, mentions, is_before)
+
+    // A valid order is never refused.
+    prove if is_order { is_sound }
+    if not is_sound { refuse_order() }
+  }
+
   found
 }
 
@@ -139,10 +149,10 @@ pub fn cover_numbered<Edge: Copy>(
   // Each node is its own number, so the lemmas about `cover` apply.
   prove answer.is_renaming(input, is_less, nodes, numbered)
   found = cover_graph(edges, nodes, numbered)
-  proof answer.is_a_cover(input, is_less, nodes, numbered, found)
-  proof answer.has_the_fewest_trails(input, is_less, nodes, numbered, found)
-  proof report.names_unbalanced(input, is_less, nodes, numbered, found)
-  proof report.names_pieces(input, is_less, nodes, numbered, found)
+  proof answer.is_a_cover(input, is_less, nodes, numbered, solve(numbered), found)
+  proof answer.has_the_fewest_trails(input, is_less, nodes, numbered, solve(numbered), found)
+  proof report.names_unbalanced(input, is_less, nodes, numbered, solve(numbered), found)
+  proof report.names_pieces(input, is_less, nodes, numbered, solve(numbered), found)
   found
 }
 
@@ -190,13 +200,47 @@ pub fn plan<Edge: Copy, Node: Copy, Name: Owned>(
   home: Position,
   name: fn(Node) -> Name = unchanged,
 ) -> Plan<Edge, Node> fails OutOfRange<Name> {
+  spec input = input_of(edges, kind, ends)
+  spec is_order = is_strict_weak_order(input.ends, is_before)
+
+  // A plan is refused just when the home or a node is out of range.
+  claim if is_order {
+    succeeds == promises.fits_sheet(input, is_before, position, home)
+  }
+
+  // It keeps a cover's promises, which are explained in `cover`.
+  claim if succeeds { promises.is_cover(input, is_before, result.trails) }
+  claim if succeeds and is_order { promises.keeps_other_promises(input, is_before, result) }
+
+  // The pen never hops to a place when a trail not yet drawn could begin at a nearer one.
+  claim if succeeds and is_order {
+    promises.is_nearest_first(input, is_before, position, home, result.trails)
+  }
+
+  claim if succeeds and is_order { promises.measures_hops(position, home, result) }
+
   Numbering { nodes, links, mentions } = number_nodes(edges, ends, is_before)
   numbered = Graph { kind, node_count: nodes.size, links }
+  proof if is_order { hops.fits_alike(input, is_before, position, nodes, numbered) }
   pen = point_at(home) else fail OutOfRange<Name>.home
   points = checked_points(nodes, numbered, position, name)
-  found = plan_graph(edges, nodes, numbered, points, pen)
-  refuse_jumps(found.trails, mentions, is_before)
-  found
+  drawn = nearest_first(numbered, points, pen)
+  found = cover_of(edges, nodes, drawn.solution)
+  proof answer.keeps_each_edge(input, nodes, numbered, drawn.solution, found)
+  proof if is_order {
+    hops.is_a_plan(input, is_before, position, home, nodes, numbered, points, pen, drawn, found)
+  }
+
+  prove every trail in found.trails { joints.is_made_of(input, trail) }
+  for trail in found.trails {
+    is_sound = is_unbroken(trail, mentions, is_before)
+
+    // A valid order is never refused.
+    prove if is_order { is_sound }
+    if not is_sound { refuse_order() }
+  }
+
+  plan_of(found, drawn.squared_hops)
 }
 
 // The default for `name`.
@@ -212,11 +256,34 @@ pub fn plan_numbered<Edge: Copy>(
   position: fn(Int) -> Position,
   home: Position,
 ) -> Plan<Edge, Int> fails UnknownNode | OutOfRange<Int> {
+  spec input = input_of(edges, kind, ends)
+
+  // A plan is refused just when an end is unknown, or the home or a node is out of range.
+  claim succeeds
+    == ((every edge in edges { is_in_range(ends(edge), node_count) })
+      and promises.fits_sheet(input, is_less, position, home))
+
+  // The rest are explained in `plan`.
+  claim if succeeds { promises.is_cover(input, is_less, result.trails) }
+  claim if succeeds { promises.keeps_other_promises(input, is_less, result) }
+  claim if succeeds {
+    promises.is_nearest_first(input, is_less, position, home, result.trails)
+  }
+
+  claim if succeeds { promises.measures_hops(position, home, result) }
+
   numbered = Graph { kind, node_count, links: checked_links(edges, node_count, ends) }
   nodes = List<Int>.filled_by(node_count, node => node)
+
+  // Each node is its own number, so the lemmas about `plan` apply.
+  prove answer.is_renaming(input, is_less, nodes, numbered)
+  proof hops.fits_alike(input, is_less, position, nodes, numbered)
   pen = point_at(home) else fail OutOfRange<Int>.home
   points = checked_points(nodes, numbered, position, unchanged)
-  plan_graph(edges, nodes, numbered, points, pen)
+  drawn = nearest_first(numbered, points, pen)
+  found = cover_of(edges, nodes, drawn.solution)
+  proof hops.is_a_plan(input, is_less, position, home, nodes, numbered, points, pen, drawn, found)
+  plan_of(found, drawn.squared_hops)
 }
 
 fn checked_links<Edge>(edges: [Edge], node_count: Size, ends: fn(Edge) -> (Int, Int)) -> List<Link>
@@ -245,20 +312,39 @@ fn point_at(position: Position) -> Point? {
 }
 
 // Asks for the position of each node that has an edge, from the lowest up.
-fn checked_points<Node, Name: Owned>(
+fn checked_points<Node: Copy, Name: Owned>(
   nodes: [Node],
   numbered: Graph,
   position: fn(Node) -> Position,
   name: fn(Node) -> Name,
 ) -> List<Point?> fails OutOfRange<Name> {
+  require nodes.size == numbered.node_count
+  claim succeeds == every number, node in nodes {
+    if is_in_use(numbered, number) { is_on_sheet(position(node)) }
+  }
+
+  claim if succeeds {
+    rules.is_placed(numbered, result) and shows_points(position, nodes, numbered, result)
+  }
+
   var has_edge = List.filled(numbered.node_count, false)
-  for link in numbered.links {
+  for _at, link in numbered.links {
+    invariant has_edge.size == nodes.size and every number, has in has_edge {
+      has == any done in numbered.links[.._at] { done.from == number or done.to == number }
+    }
+
     has_edge[link.from] = true
     has_edge[link.to] = true
   }
 
   var points = List<Point?>.filled(nodes.size, none)
   for number, node in nodes {
+    invariant points.size == nodes.size and every done in 0..number {
+      if has_edge[done] {
+        points[done] is some(point) and hops.is_at(point, position(nodes[done]))
+      }
+    }
+
     if not has_edge[number] { continue }
     point = point_at(position(node)) else fail OutOfRange<Name>.node(name(node))
     points[number] = point
@@ -280,36 +366,27 @@ fn cover_graph<Edge: Copy, Node: Copy>(
   cover_of(edges, nodes, solve(numbered))
 }
 
-// The same for a plan, given each node's point.
-fn plan_graph<Edge: Copy, Node: Copy>(
-  edges: [Edge],
-  nodes: [Node],
-  numbered: Graph,
-  points: [Point?],
-  home: Point,
-) -> Plan<Edge, Node> {
-  Solution { routes: plain, unbalanced, pieces } = solve(numbered)
-  tour.Tour { routes, hops } = nearest_first(numbered, plain, points, home)
-  shown = cover_of(edges, nodes, Solution { routes, unbalanced, pieces })
-  Plan {
-    trails: shown.trails,
-    hops,
-    total: hops.sum(),
-    unbalanced: shown.unbalanced,
-    pieces: shown.pieces,
-  }
-}
-
 fn cover_of<Edge: Copy, Node: Copy>(
   edges: [Edge],
   nodes: [Node],
   found: Solution,
 ) -> Cover<Edge, Node> {
+  claim shows_solution(edges, nodes, found, result)
+
   Cover {
     trails: found.routes.map(route => trail_of(edges, nodes, route)),
     unbalanced: found.unbalanced.map(node => nodes[node]),
     pieces: found.pieces.map(node => nodes[node]),
   }
+}
+
+fn plan_of<Edge: Copy, Node: Copy>(
+  take found: Cover<Edge, Node>,
+  squared_hops: [Int],
+) -> Plan<Edge, Node> {
+  Cover { trails, unbalanced, pieces } = take found
+  lengths = squared_hops.map(squared => F64(squared).sqrt())
+  Plan { trails, hops: lengths, total: lengths.sum(), unbalanced, pieces }
 }
 
 fn trail_of<Edge: Copy, Node: Copy>(

@@ -2,7 +2,7 @@
 // and `cover_numbered` proved for the kinds of node that callers use, with any `ends` and any
 // order. This file has no `pub module` line, so callers can't import it.
 import ./core/promises
-import ./euler { Cover, Kind, UnknownNode }
+import ./euler { Cover, Kind, OutOfRange, Plan, Position, UnknownNode }
 
 pub data Edge { label: Text, weight: F64 }
 pub data Point { x: F64, y: F64 }
@@ -51,6 +51,39 @@ pub fn cover_numbers(
   ends: fn(Edge) -> (Int, Int),
 ) -> Cover<Edge, Int> fails UnknownNode {
   euler.cover_numbered(edges, kind, node_count, ends)
+}
+
+pub fn plan_points(
+  edges: [Edge],
+  kind: Kind,
+  ends: fn(Edge) -> (Position, Position),
+  is_before: fn(Position, Position) -> Bool,
+  position: fn(Position) -> Position,
+  home: Position,
+) -> Plan<Edge, Position> fails OutOfRange<Position> {
+  euler.plan(edges, kind, ends, is_before, position, home)
+}
+
+pub fn plan_fragments(
+  edges: [Text],
+  kind: Kind,
+  ends: fn(Text) -> (Str, Str),
+  is_before: fn(Str, Str) -> Bool,
+  position: fn(Str) -> Position,
+  home: Position,
+) -> Plan<Text, Str> fails OutOfRange<Text> {
+  euler.plan(edges, kind, ends, is_before, position, home, name: node => "{node}")
+}
+
+pub fn plan_numbers(
+  edges: [Edge],
+  kind: Kind,
+  node_count: Size,
+  ends: fn(Edge) -> (Int, Int),
+  position: fn(Int) -> Position,
+  home: Position,
+) -> Plan<Edge, Int> fails UnknownNode | OutOfRange<Int> {
+  euler.plan_numbered(edges, kind, node_count, ends, position, home)
 }
 
 // A caller's own functions may panic or never return, so these two pass ones that can't.

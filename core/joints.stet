@@ -1,26 +1,13 @@
-// Checks finished trails against the caller's own ends and order. A faulty order, such as < on
+// Checks a finished trail against the caller's own ends and order. A faulty order, such as < on
 // floats that include a NaN, can give one number to ends that it tells apart. Noticing every such
 // fault would take quadratic time, but noticing every jump only takes two comparisons for each
 // step.
 import ../euler { Step, Trail }
 import ./promises { Input, is_end, is_step }
 
-// Panics if a trail jumps. The ends of edge e are at 2 * e and 2 * e + 1 in `ends`.
-pub fn refuse_jumps<Edge: Copy, Node: Copy>(
-  trails: [Trail<Edge, Node>],
-  ends: [Node],
-  is_before: fn(Node, Node) -> Bool,
-) {
-  for trail in trails {
-    if not is_unbroken(trail, ends, is_before) {
-      panic("is_before isn't a valid order on these nodes, as when a float is NaN")
-    }
-  }
-}
-
 // Whether each step starts where the one before it ended, and the trail's start, end and is_closed
-// are right.
-fn is_unbroken<Edge: Copy, Node: Copy>(
+// are right. The ends of edge e are at 2 * e and 2 * e + 1 in `ends`.
+pub fn is_unbroken<Edge: Copy, Node: Copy>(
   trail: Trail<Edge, Node>,
   ends: [Node],
   is_before: fn(Node, Node) -> Bool,
@@ -41,6 +28,10 @@ fn is_unbroken<Edge: Copy, Node: Copy>(
   is_same(trail.start, ends[departure(steps[0])], is_before)
     and is_same(ends[arrival(steps[steps.size - 1])], trail.end, is_before)
     and trail.is_closed == is_same(trail.start, trail.end, is_before)
+}
+
+pub fn refuse_order() -> never {
+  panic("is_before isn't a valid order on these nodes, as when a float is NaN")
 }
 
 fn is_same<Node>(a: Node, b: Node, is_before: fn(Node, Node) -> Bool) -> Bool {

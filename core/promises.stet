@@ -1,6 +1,6 @@
-// What the words of SPEC.md mean for the caller's own edges and nodes. The claims of `cover` and
-// `cover_numbered` are written in these terms, which are never compiled and call none of the code.
-import ../euler { Cover, Kind, Step, Trail }
+// What the words of SPEC.md mean for the caller's own edges and nodes. The claims in euler.stet
+// are written in these terms, which are never compiled and call none of the code.
+import ../euler { Cover, Kind, Plan, Position, Step, Trail }
 
 // What a caller gave. The ends of edge e are at 2 * e and 2 * e + 1 in `ends`.
 pub spec data Input<Edge: Copy, Node: Copy> { edges: List<Edge>, kind: Kind, ends: List<Node> }
@@ -256,4 +256,104 @@ pub spec fn uses_first_names<Edge: Copy, Node: Copy>(
   })
     and (every node in found.unbalanced { is_first_name(input, is_before, node) })
     and every node in found.pieces { is_first_name(input, is_before, node) }
+}
+
+// The rest are the words of plans. A node's position is that of its first name.
+
+pub spec fn is_on_sheet(position: Position) -> Bool {
+  position.x.abs() <= 1_000_000_000 and position.y.abs() <= 1_000_000_000
+}
+
+pub spec fn fits_sheet<Edge: Copy, Node: Copy>(
+  input: Input<Edge, Node>,
+  is_before: fn(Node, Node) -> Bool,
+  position: fn(Node) -> Position,
+  home: Position,
+) -> Bool {
+  is_on_sheet(home) and every node in input.ends {
+    if is_first_name(input, is_before, node) { is_on_sheet(position(node)) }
+  }
+}
+
+// What `cover` claims, apart from `is_cover`, said of a plan.
+pub spec fn keeps_other_promises<Edge: Copy, Node: Copy>(
+  input: Input<Edge, Node>,
+  is_before: fn(Node, Node) -> Bool,
+  plan: Plan<Edge, Node>,
+) -> Bool {
+  no_cover_has_fewer(input, is_before, plan.trails.size)
+    and plan.is_circuit() == has_circuit(input, is_before)
+    and names_unbalanced(input, is_before, plan.unbalanced)
+    and names_pieces(input, is_before, plan.pieces)
+    and uses_first_names(input, is_before, Cover {
+      trails: plan.trails,
+      unbalanced: plan.unbalanced,
+      pieces: plan.pieces,
+    })
+}
+
+// Whether a pen may begin drawing a trail at this node.
+pub spec fn may_begin<Edge: Copy, Node: Copy>(
+  input: Input<Edge, Node>,
+  is_before: fn(Node, Node) -> Bool,
+  trail: Trail<Edge, Node>,
+  node: Node,
+) -> Bool {
+  if trail.is_closed {
+    return any step in trail.steps {
+      step.index < input.edges.size and is_same(origin(input, step), node, is_before)
+    }
+  }
+
+  is_same(trail.start, node, is_before)
+    or (input.kind is :undirected and is_same(trail.end, node, is_before))
+}
+
+pub spec fn squared_length(from: Position, to: Position) -> Int {
+  opaque
+
+  (from.x - to.x) * (from.x - to.x) + (from.y - to.y) * (from.y - to.y)
+}
+
+// The square of the distance to a node from where the pen is, after drawing `turn` trails.
+pub spec fn reach<Edge: Copy, Node: Copy>(
+  position: fn(Node) -> Position,
+  home: Position,
+  trails: [Trail<Edge, Node>],
+  turn: Int,
+  node: Node,
+) -> Int {
+  pen = if 0 < turn <= trails.size { position(trails[turn - 1].end) } else { home }
+  squared_length(pen, position(node))
+}
+
+// Whether the pen never hops to a trail when that or a later one could begin at a nearer node.
+pub spec fn is_nearest_first<Edge: Copy, Node: Copy>(
+  input: Input<Edge, Node>,
+  is_before: fn(Node, Node) -> Bool,
+  position: fn(Node) -> Position,
+  home: Position,
+  trails: [Trail<Edge, Node>],
+) -> Bool {
+  every later, rival in trails {
+    every node in input.ends {
+      if is_first_name(input, is_before, node) and may_begin(input, is_before, rival, node) {
+        every turn in 0..=later {
+          reach(position, home, trails, turn, trails[turn].start)
+            <= reach(position, home, trails, turn, node)
+        }
+      }
+    }
+  }
+}
+
+// Whether each hop is the distance from the pen to its trail's start, as floats work that out.
+pub spec fn measures_hops<Edge: Copy, Node: Copy>(
+  position: fn(Node) -> Position,
+  home: Position,
+  plan: Plan<Edge, Node>,
+) -> Bool {
+  plan.hops.size == plan.trails.size and every turn, trail in plan.trails {
+    identical(plan.hops[turn], F64(reach(position, home, plan.trails, turn, trail.start)).sqrt())
+  }
 }

@@ -1,6 +1,7 @@
 // What the words of SPEC.md mean. The claims are written in these terms, which are never compiled
 // and call none of the code.
 import ./graph { Graph, Kind, Route }
+import ./sheet { Point, separation }
 
 // Whether a number is a move that this kind of graph allows. A directed one has no backward moves.
 pub spec fn is_move(graph: Graph, kind: Kind, move: Int) -> Bool {
@@ -104,4 +105,60 @@ pub spec fn has_circuit(graph: Graph) -> Bool {
 
 pub spec fn is_balanced(graph: Graph) -> Bool {
   every node in 0..graph.node_count { not is_unbalanced(graph, node) }
+}
+
+// The rest are the words of plans.
+
+// Whether a pen may begin drawing a route at this node.
+pub spec fn may_begin(graph: Graph, route: Route, node: Int) -> Bool {
+  if route.start == route.end {
+    return any move in route.moves { tail(graph, move) == node }
+  }
+
+  node == route.start or (node == route.end and graph.kind is :undirected)
+}
+
+// Whether each node that has an edge has a point.
+pub spec fn is_placed(graph: Graph, points: [Point?]) -> Bool {
+  points.size == graph.node_count and every link in graph.links {
+    points[link.from] is not none and points[link.to] is not none
+  }
+}
+
+// A node's point, if it has one.
+pub spec fn place(points: [Point?], node: Int) -> Point {
+  if 0 <= node < points.size and points[node] is some(point) { point } else { Point { x: 0, y: 0 } }
+}
+
+// The square of the distance to a node from where the pen is, after drawing `turn` routes.
+pub spec fn reach(points: [Point?], home: Point, routes: [Route], turn: Int, node: Int) -> Int {
+  separation(pen_at(points, home, routes, turn), place(points, node))
+}
+
+pub spec fn pen_at(points: [Point?], home: Point, routes: [Route], turn: Int) -> Point {
+  if 0 < turn <= routes.size { place(points, routes[turn - 1].end) } else { home }
+}
+
+// Whether the pen never hops to a route when that or a later one could begin at a nearer node.
+pub spec fn is_nearest_first(graph: Graph, points: [Point?], home: Point, routes: [Route]) -> Bool {
+  every later, route in routes {
+    every turn in 0..=later { is_no_nearer(graph, points, home, routes, turn, route) }
+  }
+}
+
+// Whether a rival can't begin nearer to the pen than the route that's drawn at this turn does.
+pub spec fn is_no_nearer(
+  graph: Graph,
+  points: [Point?],
+  home: Point,
+  routes: [Route],
+  turn: Int,
+  rival: Route,
+) -> Bool {
+  0 <= turn < routes.size and every node in 0..graph.node_count {
+    if may_begin(graph, rival, node) {
+      reach(points, home, routes, turn, routes[turn].start)
+        <= reach(points, home, routes, turn, node)
+    }
+  }
 }

@@ -48,3 +48,20 @@ pub fn solve(graph: Graph) -> Solution {
 
   Solution { routes, unbalanced, pieces }
 }
+
+// What `solve` claims of its routes and its report, which is true of a plan's solution too.
+pub spec fn is_solution(graph: Graph, solution: Solution) -> Bool {
+  rules.is_cover(graph, solution.routes)
+    and rules.no_cover_has_fewer(graph, solution.routes.size)
+    and rules.is_circuit(solution.routes) == rules.has_circuit(graph)
+    and rules.is_rising(solution.unbalanced)
+    and (every node in solution.unbalanced { node < graph.node_count })
+    and (every node in 0..graph.node_count {
+      solution.unbalanced.has(node) == rules.is_unbalanced(graph, node)
+    })
+    and if rules.is_connected(graph) {
+      solution.pieces.is_empty()
+    } else {
+      rules.names_each_piece(graph, solution.pieces)
+    }
+}

@@ -3,7 +3,7 @@ import ../core/graph { Graph, Route }
 import ../core/numbering { is_named_by }
 import ../core/promises { Input, is_end, is_step }
 import ../core/rules { head, tail }
-import ../core/solution { Solution, solve }
+import ../core/solution { Solution, is_solution }
 import ../euler { Cover, Step, Trail }
 import ./numbers { are_moves_of, is_copy, number_of }
 
@@ -60,14 +60,16 @@ pub proof fn keeps_each_edge<Edge: Copy, Node: Copy>(
   input: Input<Edge, Node>,
   nodes: [Node],
   graph: Graph,
+  solution: Solution,
   shown: Cover<Edge, Node>,
 ) {
   require graph.kind == input.kind,
     graph.links.size == input.edges.size,
-    shows_solution(input.edges, nodes, solve(graph), shown)
+    is_solution(graph, solution),
+    shows_solution(input.edges, nodes, solution, shown)
   claim promises.has_each_edge_once(input, shown.trails)
 
-  routes = solve(graph).routes
+  routes = solution.routes
   prove every index in 0..input.edges.size { promises.times(shown.trails, index) == 1 } by {
     numbers.trails_count_as_routes_do(shown.trails, routes, index)
   }
@@ -78,18 +80,20 @@ pub proof fn is_a_cover<Edge: Copy, Node: Copy>(
   is_before: fn(Node, Node) -> Bool,
   nodes: [Node],
   graph: Graph,
+  solution: Solution,
   shown: Cover<Edge, Node>,
 ) {
   require is_renaming(input, is_before, nodes, graph),
-    shows_solution(input.edges, nodes, solve(graph), shown)
+    is_solution(graph, solution),
+    shows_solution(input.edges, nodes, solution, shown)
   claim promises.is_cover(input, is_before, shown.trails)
 
-  routes = solve(graph).routes
+  routes = solution.routes
   prove every at, trail in shown.trails { promises.is_trail(input, is_before, trail) } by {
     shown_route_is_a_trail(input, is_before, nodes, graph, routes[at], trail)
   }
 
-  keeps_each_edge(input, nodes, graph, shown)
+  keeps_each_edge(input, nodes, graph, solution, shown)
 }
 
 pub proof fn has_the_fewest_trails<Edge: Copy, Node: Copy>(
@@ -97,14 +101,16 @@ pub proof fn has_the_fewest_trails<Edge: Copy, Node: Copy>(
   is_before: fn(Node, Node) -> Bool,
   nodes: [Node],
   graph: Graph,
+  solution: Solution,
   shown: Cover<Edge, Node>,
 ) {
   require is_renaming(input, is_before, nodes, graph),
-    shows_solution(input.edges, nodes, solve(graph), shown)
+    is_solution(graph, solution),
+    shows_solution(input.edges, nodes, solution, shown)
   claim promises.no_cover_has_fewer(input, is_before, shown.trails.size)
   claim shown.is_circuit() == promises.has_circuit(input, is_before)
 
-  is_a_cover(input, is_before, nodes, graph, shown)
+  is_a_cover(input, is_before, nodes, graph, solution, shown)
 
   // Any rival is a cover of the numbered graph too, where it can't do better.
   prove every other: List<Trail<Edge, Node>> {

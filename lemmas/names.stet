@@ -3,7 +3,7 @@ import ../core/graph { Graph }
 import ../core/numbering { is_named_by }
 import ../core/promises { Input, is_first_name, is_same }
 import ../core/rules { tail }
-import ../core/solution { solve }
+import ../core/solution { Solution, is_solution }
 import ../euler { Cover }
 import ./answer { is_renaming, shows_solution }
 import ./report { is_in_use }
@@ -13,13 +13,14 @@ pub proof fn are_first<Edge: Copy, Node: Copy>(
   is_before: fn(Node, Node) -> Bool,
   nodes: [Node],
   graph: Graph,
+  solution: Solution,
   shown: Cover<Edge, Node>,
 ) {
   require is_renaming(input, is_before, nodes, graph),
-    shows_solution(input.edges, nodes, solve(graph), shown)
+    is_solution(graph, solution),
+    shows_solution(input.edges, nodes, solution, shown)
   claim promises.uses_first_names(input, is_before, shown)
 
-  solution = solve(graph)
   prove every at, trail in shown.trails {
     is_first_name(input, is_before, trail.start) and is_first_name(input, is_before, trail.end)
   } by {
@@ -39,7 +40,7 @@ pub proof fn are_first<Edge: Copy, Node: Copy>(
   }
 }
 
-proof fn name_is_first<Edge: Copy, Node: Copy>(
+pub proof fn name_is_first<Edge: Copy, Node: Copy>(
   input: Input<Edge, Node>,
   is_before: fn(Node, Node) -> Bool,
   nodes: [Node],

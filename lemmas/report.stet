@@ -2,7 +2,7 @@
 import ../core/graph { Graph }
 import ../core/promises { Input, is_end, is_same }
 import ../core/rules
-import ../core/solution { solve }
+import ../core/solution { Solution, is_solution }
 import ../euler { Cover }
 import ./answer { is_renaming, shows_nodes, shows_solution }
 import ./links
@@ -13,13 +13,15 @@ pub proof fn names_unbalanced<Edge: Copy, Node: Copy>(
   is_before: fn(Node, Node) -> Bool,
   nodes: [Node],
   graph: Graph,
+  solution: Solution,
   shown: Cover<Edge, Node>,
 ) {
   require is_renaming(input, is_before, nodes, graph),
-    shows_solution(input.edges, nodes, solve(graph), shown)
+    is_solution(graph, solution),
+    shows_solution(input.edges, nodes, solution, shown)
   claim promises.names_unbalanced(input, is_before, shown.unbalanced)
 
-  numbered = solve(graph).unbalanced
+  numbered = solution.unbalanced
   prove every number in numbered { is_in_use(graph, number) } by {
     unbalanced_node_is_in_use(graph, number)
   }
@@ -46,16 +48,18 @@ pub proof fn names_pieces<Edge: Copy, Node: Copy>(
   is_before: fn(Node, Node) -> Bool,
   nodes: [Node],
   graph: Graph,
+  solution: Solution,
   shown: Cover<Edge, Node>,
 ) {
   require is_renaming(input, is_before, nodes, graph),
-    shows_solution(input.edges, nodes, solve(graph), shown)
+    is_solution(graph, solution),
+    shows_solution(input.edges, nodes, solution, shown)
   claim promises.names_pieces(input, is_before, shown.pieces)
 
   links.connected_alike(input, is_before, graph)
   if rules.is_connected(graph) { return }
 
-  numbered = solve(graph).pieces
+  numbered = solution.pieces
   list_is_shown(input, is_before, nodes, graph, numbered, shown.pieces)
   prove every at, node in shown.pieces { promises.is_lowest_of_piece(input, is_before, node) } by {
     prove rules.is_lowest_of_piece(graph, numbered[at])

@@ -1,0 +1,235 @@
+// A tour of a numbered graph is a plan for the caller's own nodes and positions.
+import ../core/graph { Graph, Route }
+import ../core/numbering { is_named_by }
+import ../core/promises {
+  Input, is_end, is_first_name, is_on_sheet, is_same, origin, squared_length,
+}
+import ../core/rules { head, place, tail }
+import ../core/sheet { Point, separation }
+import ../core/solution { is_solution }
+import ../core/tour { Tour, are_squared_hops }
+import ../euler { Cover, Position, Trail }
+import ./answer { is_renaming, shows_route, shows_solution }
+import ./names
+import ./numbers { number_of }
+import ./report { is_in_use }
+
+pub spec fn is_at(point: Point, position: Position) -> Bool {
+  point.x == position.x and point.y == position.y
+}
+
+// Whether each number that has an edge is at the position of the node that it stands for.
+pub spec fn shows_points<Node: Copy>(
+  position: fn(Node) -> Position,
+  nodes: [Node],
+  graph: Graph,
+  points: [Point?],
+) -> Bool {
+  every number, node in nodes {
+    if is_in_use(graph, number) { is_at(place(points, number), position(node)) }
+  }
+}
+
+// The nodes that are asked for their positions are just the first names.
+pub proof fn fits_alike<Edge: Copy, Node: Copy>(
+  input: Input<Edge, Node>,
+  is_before: fn(Node, Node) -> Bool,
+  position: fn(Node) -> Position,
+  nodes: [Node],
+  graph: Graph,
+) {
+  require is_renaming(input, is_before, nodes, graph)
+  claim (every number, node in nodes {
+    if is_in_use(graph, number) { is_on_sheet(position(node)) }
+  })
+    == every node in input.ends {
+      if is_first_name(input, is_before, node) { is_on_sheet(position(node)) }
+    }
+
+  prove every number, node in nodes {
+    if is_in_use(graph, number) {
+      is_first_name(input, is_before, node) and is_end(input, node)
+    }
+  } by {
+    names.name_is_first(input, is_before, nodes, graph, number)
+  }
+
+  prove every node in input.ends {
+    if is_first_name(input, is_before, node) {
+      stands_for(nodes, graph, number_of(input, graph, node), node)
+    }
+  } by {
+    first_name_is_shown(input, is_before, nodes, graph, node)
+  }
+}
+
+spec fn stands_for<Node: Copy>(nodes: [Node], graph: Graph, number: Int, node: Node) -> Bool {
+  0 <= number < nodes.size and is_in_use(graph, number) and identical(nodes[number], node)
+}
+
+proof fn first_name_is_shown<Edge: Copy, Node: Copy>(
+  input: Input<Edge, Node>,
+  is_before: fn(Node, Node) -> Bool,
+  nodes: [Node],
+  graph: Graph,
+  node: Node,
+) {
+  require is_renaming(input, is_before, nodes, graph), is_first_name(input, is_before, node)
+  claim stands_for(nodes, graph, number_of(input, graph, node), node)
+
+  prove every at, end in input.ends {
+    if identical(end, node)
+        and every earlier in 0..at { not is_same(input.ends[earlier], node, is_before) } {
+      stands_for(nodes, graph, number_of(input, graph, node), node)
+    }
+  } by {
+    numbers.end_has_its_number(input, is_before, graph, at)
+    prove is_named_by(input.ends, nodes, graph.links, at)
+    prove is_in_use(graph, tail(graph, at))
+  }
+}
+
+pub proof fn is_a_plan<Edge: Copy, Node: Copy>(
+  input: Input<Edge, Node>,
+  is_before: fn(Node, Node) -> Bool,
+  position: fn(Node) -> Position,
+  home: Position,
+  nodes: [Node],
+  graph: Graph,
+  points: [Point?],
+  pen: Point,
+  tour: Tour,
+  shown: Cover<Edge, Node>,
+) {
+  spec routes = tour.solution.routes
+
+  require is_renaming(input, is_before, nodes, graph), is_solution(graph, tour.solution)
+  require shows_solution(input.edges, nodes, tour.solution, shown)
+  require shows_points(position, nodes, graph, points), is_at(pen, home)
+  require rules.is_nearest_first(graph, points, pen, routes)
+  require are_squared_hops(points, pen, routes, tour.squared_hops)
+
+  claim promises.is_cover(input, is_before, shown.trails)
+  claim promises.no_cover_has_fewer(input, is_before, shown.trails.size)
+  claim shown.is_circuit() == promises.has_circuit(input, is_before)
+  claim promises.names_unbalanced(input, is_before, shown.unbalanced)
+  claim promises.names_pieces(input, is_before, shown.pieces)
+  claim promises.uses_first_names(input, is_before, shown)
+  claim promises.is_nearest_first(input, is_before, position, home, shown.trails)
+  claim every turn, trail in shown.trails {
+    tour.squared_hops[turn] == promises.reach(position, home, shown.trails, turn, trail.start)
+  }
+
+  answer.is_a_cover(input, is_before, nodes, graph, tour.solution, shown)
+  answer.has_the_fewest_trails(input, is_before, nodes, graph, tour.solution, shown)
+  report.names_unbalanced(input, is_before, nodes, graph, tour.solution, shown)
+  report.names_pieces(input, is_before, nodes, graph, tour.solution, shown)
+  names.are_first(input, is_before, nodes, graph, tour.solution, shown)
+  hops_are_alike(input, is_before, position, home, nodes, graph, points, pen, routes, shown.trails)
+}
+
+proof fn hops_are_alike<Edge: Copy, Node: Copy>(
+  input: Input<Edge, Node>,
+  is_before: fn(Node, Node) -> Bool,
+  position: fn(Node) -> Position,
+  home: Position,
+  nodes: [Node],
+  graph: Graph,
+  points: [Point?],
+  pen: Point,
+  routes: [Route],
+  trails: [Trail<Edge, Node>],
+) {
+  require is_renaming(input, is_before, nodes, graph), trails.size == routes.size
+  require every at, route in routes {
+    rules.is_trail(graph, route) and shows_route(input.edges, nodes, route, trails[at])
+  }
+
+  require shows_points(position, nodes, graph, points), is_at(pen, home)
+  require rules.is_nearest_first(graph, points, pen, routes)
+  claim promises.is_nearest_first(input, is_before, position, home, trails)
+  claim every turn, trail in trails {
+    promises.reach(position, home, trails, turn, trail.start)
+      == rules.reach(points, pen, routes, turn, routes[turn].start)
+  }
+
+  prove every at, route in routes {
+    stands_for(nodes, graph, route.start, trails[at].start)
+      and stands_for(nodes, graph, route.end, trails[at].end)
+  }
+
+  prove every turn in 0..trails.size {
+    every number, node in nodes {
+      if is_in_use(graph, number) {
+        promises.reach(position, home, trails, turn, node)
+          == rules.reach(points, pen, routes, turn, number)
+      }
+    }
+  } by {
+    from = if turn > 0 { position(trails[turn - 1].end) } else { home }
+    lengths_are_alike(
+      from,
+      position(node),
+      rules.pen_at(points, pen, routes, turn),
+      place(points, number),
+    )
+  }
+
+  prove every later, rival in trails {
+    every node in input.ends {
+      if is_first_name(input, is_before, node)
+          and promises.may_begin(input, is_before, rival, node) {
+        every turn in 0..=later {
+          promises.reach(position, home, trails, turn, trails[turn].start)
+            <= promises.reach(position, home, trails, turn, node)
+        }
+      }
+    }
+  } by {
+    first_name_is_shown(input, is_before, nodes, graph, node)
+    begins_alike(input, is_before, nodes, graph, routes[later], rival, node)
+  }
+}
+
+proof fn lengths_are_alike(from: Position, to: Position, a: Point, b: Point) {
+  require is_at(a, from), is_at(b, to)
+  claim squared_length(from, to) == separation(a, b)
+}
+
+proof fn begins_alike<Edge: Copy, Node: Copy>(
+  input: Input<Edge, Node>,
+  is_before: fn(Node, Node) -> Bool,
+  nodes: [Node],
+  graph: Graph,
+  route: Route,
+  trail: Trail<Edge, Node>,
+  node: Node,
+) {
+  require is_renaming(input, is_before, nodes, graph), rules.is_trail(graph, route)
+  require shows_route(input.edges, nodes, route, trail)
+  require is_end(input, node), promises.may_begin(input, is_before, trail, node)
+  claim rules.may_begin(graph, route, number_of(input, graph, node))
+
+  if trail.is_closed {
+    prove every at, step in trail.steps {
+      if is_same(origin(input, step), node, is_before) {
+        tail(graph, route.moves[at]) == number_of(input, graph, node)
+      }
+    } by {
+      numbers.step_matches_move(input, is_before, graph, step)
+      numbers.ends_compare_by_number(input, is_before, graph, origin(input, step), node)
+    }
+  } else {
+    last = route.moves[route.moves.size - 1]
+    answer.shown_node_has_its_number(input, is_before, nodes, graph, route.moves[0])
+    answer.shown_node_has_its_number(
+      input,
+      is_before,
+      nodes,
+      graph,
+      if last % 2 == 0 { last + 1 } else { last - 1 },
+    )
+    numbers.ends_compare_by_number(input, is_before, graph, trail.start, node)
+    numbers.ends_compare_by_number(input, is_before, graph, trail.end, node)
+  }
+}
