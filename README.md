@@ -116,16 +116,25 @@ These hold of the answer that `cover` or `cover_numbered` gives you, in your own
 
 Once the nodes are numbered, the search always ends, never panics and doesn't recurse, so no trail is too long for the stack. Those claims are on `solve` in core/solution.stet.
 
+These hold of the answer that `plan` or `plan_numbered` gives you, and the claims are on those two functions.
+
+- A plan keeps a cover's promises: every edge exactly once, no jump within a trail, no directed edge backward, and the fewest trails. Its `is_circuit()`, its report and its names are right in the same way.
+- The pen never hops to a place when a trail not yet drawn could begin at a nearer one.
+- Each of `hops` is the distance from the pen to its trail's start, as the F64 square root of the exact square.
+- A plan is refused just when a numbered end is unknown, or the home or a node with an edge is out of range.
+
+Once the nodes are numbered and placed, ordering the trails always ends, and could only panic by running out of stack. It recurses through a tree that halves the places at each level, so a million take about 16 levels. Those claims are on `nearest_first` in core/tour.stet, and the depth isn't proved.
+
 ### Where the proofs stop
 
-- **Types.** Generic code is only proved for the types that this project gives it. proved.stet gives `cover` nodes that are Ints, Text, a Str borrowed from the edge, and a record of floats, and edges that are Text, a pair or a record. Other types run the same code, with no proof of their own.
-- **Your functions.** For those types, the proofs cover any `ends` and `is_before` that have no effects.
-- **Your order.** It has to be a valid strict order on the ends that you give. If it isn't, it's still proved that each edge is travelled once, in a direction that it allows, and jumps are checked for as below. But there may be more trails than are needed, and `is_circuit()` and the report may be wrong.
-- **Calls that return.** That a whole call ends and never panics is proved only for edges that are pairs of Ints, ordered by `<`. Running out of memory isn't covered.
+- **Types.** Generic code is only proved for the types that this project gives it. proved.stet gives `cover` nodes that are Ints, Text, a Str borrowed from the edge, and a record of floats, and edges that are Text, a pair or a record. It gives `plan` nodes that are a Position or a borrowed Str. Other types run the same code, with no proof of their own.
+- **Your functions.** For those types, the proofs cover any `ends`, `is_before` and `position` that have no effects.
+- **Your order.** It has to be a valid strict order on the ends that you give. If it isn't, it's still proved that each edge is travelled once, in a direction that it allows, and jumps are checked for as below. But there may be more trails than are needed, and `is_circuit()` and the report may be wrong. Nothing is then proved about a plan's hops.
+- **Calls that return.** That a whole call ends and never panics is proved only for plain covers of edges that are pairs of Ints, ordered by `<`. Running out of memory isn't covered.
 
 ## What's checked at run time
 
-On every call, `cover` checks your order in two ways, and panics if it fails either. A valid order passes both.
+On every call, `cover` and `plan` check your order in two ways, and panic if it fails either. A valid order passes both.
 
 - It mustn't put any edge's first end before itself, as `<=` and `==` do.
 - By your order, each step has to start where the one before it ended, and a trail's `start`, `end` and `is_closed` have to be right.
@@ -137,5 +146,7 @@ So a trail never jumps between two nodes that your order can tell apart. But `<`
 - **Linear time.** bench/shapes.stet has ten shapes that would take quadratic time if work were repeated, or overflow a recursion. test/growth.sh fails if `cover_numbered` runs over 10% more instructions for each edge at 128,000 edges than at 2,000. It needs valgrind, and is skipped without it. test/large.stet checks both calls' covers of a million edges, and fails if one takes over 21 s of CPU time.
 - **Calls of your functions.** `ends` is called once for each edge, and `is_before` about as often as one sort needs (tests/calls.tests).
 - **Ties.** That covers the order of the trails, and that a loop is travelled forward.
+- **The rest of a plan.** That its trails are the plain cover's, how its ties go, which way a closed trail goes round, and its `total` are compared with a slow model in tests/pen.tests. Which failure you get, and that `position` is called once for each node with an edge, have tests of their own.
+- **A plan's time.** test/plans.sh plans a million edges in six shapes, and fails if rows of dashes take over 10 s of CPU time, or another shape over 25 s. slow/plans.sh does that for all fourteen in bench/drawings.stet, and allows the two much slower ones 300 s.
 
 tests/ also compares both calls with plain models, and small graphs with a search of every order of their edges. Those graphs have numbers and text as nodes, and orders under which different values are the same node. tests/faulty.tests tries NaNs and faulty orders.
