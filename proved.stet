@@ -1,6 +1,6 @@
-// Generic code is only proved for the types that it's given. These calls have the claims of `cover`
-// and `cover_numbered` proved for the kinds of node that callers use, with any `ends` and any
-// order. This file has no `pub module` line, so callers can't import it.
+// Generic code is only proved for the types that it's given. These calls have the claims of covers
+// and plans proved for the kinds of node that callers use, with any `ends`, order and `position`.
+// This file has no `pub module` line, so callers can't import it.
 import ./core/promises
 import ./euler { Cover, Kind, OutOfRange, Plan, Position, UnknownNode }
 

@@ -54,21 +54,10 @@ pub fn Tree.of(edit entrances: [Entrance]) -> Tree {
     if is_wide { a.point.x < b.point.x } else { a.point.y < b.point.y }
   })
 
-  spec halved = entrances
-  prove is_permutation(halved, given)
-  proof permutation_has_same_items(halved, given)
-  prove every entrance: Entrance { halved.has(entrance) == given.has(entrance) }
-  prove every entrance: Entrance {
-    halved.has(entrance) == (halved[..half].has(entrance) or halved[half..].has(entrance))
-  }
-
   low = Tree.of(edit entrances[..half])
-  prove entrances[half..] == halved[half..]
   high = Tree.of(edit entrances[half..])
   content = Content.fork(low, high)
-  prove every entrance: Entrance { items_in(content).has(entrance) == given.has(entrance) }
   prove every entrance in items_in(content) { given.has(entrance) }
-  prove items_in(content).has(given[0])
   Tree { bounds, clearing: no_clearing, content }
 }
 
@@ -128,6 +117,8 @@ fn Tree.least_possible(self, pen: Point) -> Hop? {
 
   bounds = try @bounds
   by_area = squared_distance(pen, bounds.area.nearest_to(pen))
+
+  // Every entrance was outside the clearing, and the pen's move can only have gained so much.
   by_clearing = @clearing.squared_radius + bounds.area.least_change(@clearing.center, pen)
   (route, offset) = bounds.earliest
   Hop { squared_length: max(by_area, by_clearing), route, offset }
@@ -160,9 +151,7 @@ fn bounds_of(entrances: [Entrance]) -> Bounds? {
   claim is_bounded(entrances, result)
 
   var bounds: Bounds? = none
-  for _at, each in entrances {
-    invariant is_bounded(entrances[.._at], bounds)
-
+  for each in entrances {
     area = Area { low: each.point, high: each.point }
     bounds = joined(bounds, Bounds { area, earliest: (each.route, each.offset) })
   }

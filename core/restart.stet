@@ -40,7 +40,6 @@ fn reversed(graph: Graph, route: Route) -> Route {
       moves,
       if _at == route.moves.size { route.end } else { tail(graph, route.moves[_at]) },
     )
-    invariant moves.size == route.moves.size - _at
     invariant every edge in 0..graph.links.size {
       times(moves, edge) == times(route.moves[_at..], edge)
     }

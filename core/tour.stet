@@ -1,17 +1,18 @@
 // Puts a cover's routes in the order that a pen draws them, and begins each where it's nearest.
 import ../lemmas/turns { is_greedy_so_far, is_split }
-import ./entrances { Entrance, Hop, Tree, is_floor, is_hop_to }
+import ./entrances { Entrance, Hop, Tree, is_floor }
 import ./graph { Graph, Route }
 import ./restart { begun_at, is_offset, node_at }
 import ./rules {
   is_circuit, is_cover, is_nearest_first, is_placed, is_trail, may_begin, pen_at, place, reach,
 }
-import ./sheet { Point, separation }
+import ./sheet { Point }
 import ./solution { Solution, is_solution, solve }
 
 // A solution with its routes as they're drawn, and the square of the length of the hop before each.
 pub data Tour { solution: Solution, squared_hops: List<Int> }
 
+// `points` has the point of each node that has an edge.
 pub fn nearest_first(graph: Graph, points: [Point?], home: Point) -> Tour {
   proved require is_placed(graph, points)
   claim terminates
@@ -26,7 +27,6 @@ pub fn nearest_first(graph: Graph, points: [Point?], home: Point) -> Tour {
   var all = List<Entrance>()
   for index, route in plain {
     invariant are_entrances(graph, plain, points, all)
-    invariant every done in 0..index { has_entrances(graph, points, all, done, plain[done]) }
 
     add_entrances(graph, points, index, route, edit all)
   }
@@ -41,10 +41,12 @@ pub fn nearest_first(graph: Graph, points: [Point?], home: Point) -> Tour {
     invariant every entrance in tree.items() { listed.has(entrance) }
     invariant every entrance in listed { is_drawn[entrance.route] or tree.items().has(entrance) }
     invariant pen == pen_at(points, home, routes, _turn)
-    invariant is_split(graph, plain, is_drawn, routes)
-    invariant is_greedy_so_far(graph, points, home, plain, is_drawn, routes)
     invariant are_squared_hops(points, home, routes, squared_hops)
     invariant if plain.size == 1 and _turn == 1 { is_circuit(routes) == is_circuit(plain) }
+
+    // No edge is lost, and nothing that's left would have been a shorter hop at an earlier turn.
+    invariant is_split(graph, plain, is_drawn, routes)
+    invariant is_greedy_so_far(graph, points, home, plain, is_drawn, routes)
 
     var best: Hop? = none
     tree.search(pen, is_drawn, edit best)
@@ -65,6 +67,7 @@ pub fn nearest_first(graph: Graph, points: [Point?], home: Point) -> Tour {
   Tour { solution: Solution { routes, unbalanced, pieces }, squared_hops }
 }
 
+// Adds each place where the route with this index may begin.
 fn add_entrances(
   graph: Graph,
   points: [Point?],
@@ -85,7 +88,6 @@ fn add_entrances(
   if route.start == route.end {
     spec before = all
     for offset, move in route.moves {
-      invariant all.size == before.size + offset and all[..before.size] == before
       invariant every done in 0..offset {
         all[before.size + done].route == index
           and all[before.size + done].offset == done
@@ -93,12 +95,6 @@ fn add_entrances(
       }
 
       all.push(Entrance { point: point_of(points, graph.origin(move)), route: index, offset })
-    }
-
-    prove every at in before.size..all.size {
-      all[at].offset == at - before.size
-        and all[at].route == index
-        and is_entrance(graph, points, route, all[at])
     }
   } else {
     all.push(Entrance { point: point_of(points, route.start), route: index, offset: 0 })

@@ -1,11 +1,8 @@
 // A tour of a numbered graph is a plan for the caller's own nodes and positions.
 import ../core/graph { Graph, Route }
-import ../core/numbering { is_named_by }
-import ../core/promises {
-  Input, is_end, is_first_name, is_on_sheet, is_same, origin, squared_length,
-}
-import ../core/rules { head, place, tail }
-import ../core/sheet { Point, separation }
+import ../core/promises { Input, is_end, is_first_name, is_on_sheet }
+import ../core/rules { place }
+import ../core/sheet { Point }
 import ../core/solution { is_solution }
 import ../core/tour { Tour, are_squared_hops }
 import ../euler { Cover, Position, Trail }
@@ -53,14 +50,6 @@ pub proof fn fits_alike<Edge: Copy, Node: Copy>(
   } by {
     names.name_is_first(input, is_before, nodes, graph, number)
   }
-
-  prove every node in input.ends {
-    if is_first_name(input, is_before, node) {
-      stands_for(nodes, graph, number_of(input, graph, node), node)
-    }
-  } by {
-    first_name_is_shown(input, is_before, nodes, graph, node)
-  }
 }
 
 spec fn stands_for<Node: Copy>(nodes: [Node], graph: Graph, number: Int, node: Node) -> Bool {
@@ -76,17 +65,6 @@ proof fn first_name_is_shown<Edge: Copy, Node: Copy>(
 ) {
   require is_renaming(input, is_before, nodes, graph), is_first_name(input, is_before, node)
   claim stands_for(nodes, graph, number_of(input, graph, node), node)
-
-  prove every at, end in input.ends {
-    if identical(end, node)
-        and every earlier in 0..at { not is_same(input.ends[earlier], node, is_before) } {
-      stands_for(nodes, graph, number_of(input, graph, node), node)
-    }
-  } by {
-    numbers.end_has_its_number(input, is_before, graph, at)
-    prove is_named_by(input.ends, nodes, graph.links, at)
-    prove is_in_use(graph, tail(graph, at))
-  }
 }
 
 pub proof fn is_a_plan<Edge: Copy, Node: Copy>(
@@ -165,14 +143,6 @@ proof fn hops_are_alike<Edge: Copy, Node: Copy>(
           == rules.reach(points, pen, routes, turn, number)
       }
     }
-  } by {
-    from = if turn > 0 { position(trails[turn - 1].end) } else { home }
-    lengths_are_alike(
-      from,
-      position(node),
-      rules.pen_at(points, pen, routes, turn),
-      place(points, number),
-    )
   }
 
   prove every later, rival in trails {
@@ -191,11 +161,6 @@ proof fn hops_are_alike<Edge: Copy, Node: Copy>(
   }
 }
 
-proof fn lengths_are_alike(from: Position, to: Position, a: Point, b: Point) {
-  require is_at(a, from), is_at(b, to)
-  claim squared_length(from, to) == separation(a, b)
-}
-
 proof fn begins_alike<Edge: Copy, Node: Copy>(
   input: Input<Edge, Node>,
   is_before: fn(Node, Node) -> Bool,
@@ -210,16 +175,8 @@ proof fn begins_alike<Edge: Copy, Node: Copy>(
   require is_end(input, node), promises.may_begin(input, is_before, trail, node)
   claim rules.may_begin(graph, route, number_of(input, graph, node))
 
-  if trail.is_closed {
-    prove every at, step in trail.steps {
-      if is_same(origin(input, step), node, is_before) {
-        tail(graph, route.moves[at]) == number_of(input, graph, node)
-      }
-    } by {
-      numbers.step_matches_move(input, is_before, graph, step)
-      numbers.ends_compare_by_number(input, is_before, graph, origin(input, step), node)
-    }
-  } else {
+  // An open trail starts at an end of its first edge, and stops at an end of its last.
+  if not trail.is_closed {
     last = route.moves[route.moves.size - 1]
     answer.shown_node_has_its_number(input, is_before, nodes, graph, route.moves[0])
     answer.shown_node_has_its_number(
@@ -229,7 +186,5 @@ proof fn begins_alike<Edge: Copy, Node: Copy>(
       graph,
       if last % 2 == 0 { last + 1 } else { last - 1 },
     )
-    numbers.ends_compare_by_number(input, is_before, graph, trail.start, node)
-    numbers.ends_compare_by_number(input, is_before, graph, trail.end, node)
   }
 }

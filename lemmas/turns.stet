@@ -34,10 +34,6 @@ pub proof fn everything_is_drawn(graph: Graph, plain: [Route], is_drawn: [Bool],
   require is_split(graph, plain, is_drawn, routes), is_drawn.size == plain.size
   require every drawn in is_drawn { drawn }
   claim is_cover(graph, routes)
-
-  prove every edge in 0..graph.links.size { times_left(plain, is_drawn, edge) == 0 } by {
-    all_or_none_is_left(plain, is_drawn, edge)
-  }
 }
 
 proof fn all_or_none_is_left(plain: [Route], is_drawn: [Bool], edge: Int) {
@@ -81,9 +77,6 @@ proof fn one_less_is_left(plain: [Route], is_drawn: [Bool], index: Int, edge: In
   last = plain.size - 1
   if index < last {
     one_less_is_left(plain[..last], is_drawn[..last], index, edge)
-    prove is_drawn.with_item_at(index, true)[..last] == is_drawn[..last].with_item_at(index, true)
-  } else {
-    prove is_drawn.with_item_at(index, true)[..last] == is_drawn[..last]
   }
 }
 
@@ -147,7 +140,4 @@ pub proof fn nearest_keeps_it_greedy(
     is_drawn[other]
       or every turn in 0..after.size { is_no_nearer(graph, points, home, after, turn, rival) }
   }
-
-  prove every turn in 0..after.size { is_no_nearer(graph, points, home, after, turn, route) }
-  prove is_nearest_first(graph, points, home, after)
 }
