@@ -99,9 +99,9 @@ Coordinates run from -1,000,000,000 to 1,000,000,000. Any other fails with `OutO
 
 ### Its time
 
-On a small server, a million edges took 1 to 4 s as rows of dashes, scattered dashes or boxes, tight clusters far apart, all on one line, or all at one position. Directed lines that all end at one point took up to 6 s.
+On a small server, a million edges took 1 to 5 s as rows of dashes, scattered dashes or boxes, tight clusters far apart, all on one line, or all at one position. Directed lines that all end at one point took up to 8 s.
 
-**One kind of drawing is much slower:** directed trails whose starts crowd along a curve or a slanted line, and whose ends are scattered away from it. The pen then searches from a new place each time, and thousands of starts are nearly the nearest. A million such lines took 14 s from a slanted line, and 37 s from a circle. Undirected, they took 3 s.
+**One kind of drawing is much slower:** directed trails whose starts crowd along a curve or a slanted line, and whose ends are scattered away from it. The pen then searches from a new place each time, and thousands of starts are nearly the nearest. A million such lines took 14 to 23 s from a slanted line, and 37 to 65 s from a circle. Undirected, they took 3 to 5 s.
 
 ## What's proved
 
