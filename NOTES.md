@@ -9,9 +9,10 @@ None.
 3. A directed edge is never travelled backward.
 4. No cover has fewer trails, and if a single circuit exists, that's what I get.
 5. If I don't get a circuit, I'm told exactly which nodes are unbalanced, and one node of each piece if there are several.
-6. Once nodes are numbered, a plain cover's time is linear. No trail is too long for the stack.
+6. Once nodes are numbered, a cover's time is linear, with or without a preferred start. No trail is too long for the stack.
 7. A plan keeps a cover's promises: every edge exactly once, no jump within a trail, no directed edge backward, and the fewest trails.
 8. The pen never hops to a place when a trail not yet drawn could begin at a nearer one.
+9. When the answer says that my preferred start was used, the first trail begins at that node.
 
 ## Other rules
 - A graph with no edges isn't a circuit.
@@ -23,6 +24,11 @@ None.
 - A node with no edges isn't a piece, and doesn't prevent a circuit.
 - If the order can't tell several nodes apart, results name the one that the edges mention first.
 - `UnknownNode` names the first edge that has an end out of range, and its first end if both are.
+
+## Other rules of a preferred start
+- The earliest trail of the plain cover that may begin there, as in a plan, comes first. A closed one begins at its first visit to the node. The rest keep their order, and the report is the plain cover's.
+- If no trail may begin there, the answer is the plain cover and says so. A trail is never cut or turned against its edges to begin there, since rules 3 and 4 come first.
+- It's matched by the caller's order, and named as the edges first mention it. A number that's out of range isn't a failure.
 
 ## Other rules of plans
 - A plan has the plain cover's trails, report and names. The pen begins at home, each time hops to the nearest place where a trail not yet drawn may begin, and doesn't return home.
