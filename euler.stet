@@ -6,6 +6,7 @@ pub module
 import ./core/graph { Graph, Link, Move, Route, edge_of, is_forward }
 import ./core/joints { is_unbroken, refuse_order }
 import ./core/numbering { Numbering, number_nodes }
+import ./core/outset { Outset, solve_from }
 import ./core/promises { input_of, is_less, is_on_sheet }
 import ./core/sheet { Point }
 import ./core/solution { Solution, solve }
@@ -154,6 +155,25 @@ pub fn cover_numbered<Edge: Copy>(
   proof report.names_unbalanced(input, is_less, nodes, numbered, solve(numbered), found)
   proof report.names_pieces(input, is_less, nodes, numbered, solve(numbered), found)
   found
+}
+
+// A cover, and whether its first trail begins at the start that you preferred. If it doesn't, this
+// is the plain cover.
+pub data CoverFrom<Edge, Node> { cover: Cover<Edge, Node>, is_start_used: Bool }
+
+// Has the trails of `cover_numbered`, but the earliest that may begin at `start` comes first, and
+// begins there. A start that's out of range isn't a failure, and just isn't used.
+pub fn cover_numbered_from<Edge: Copy>(
+  edges: [Edge],
+  kind: Kind,
+  node_count: Size,
+  ends: fn(Edge) -> (Int, Int),
+  start: Int,
+) -> CoverFrom<Edge, Int> fails UnknownNode {
+  numbered = Graph { kind, node_count, links: checked_links(edges, node_count, ends) }
+  nodes = List<Int>.filled_by(node_count, node => node)
+  Outset { solution, is_start_used } = solve_from(numbered, Size.of(start))
+  CoverFrom { cover: cover_of(edges, nodes, solution), is_start_used }
 }
 
 // A place on the sheet. Each coordinate has to be from -1,000,000,000 to 1,000,000,000.

@@ -42,7 +42,7 @@ fn squared_hop(from: Position, to: Position) -> Int {
 }
 
 // These are in the order that the plain cover reaches their starts.
-fn ways_to_draw(trail: Stroke, kind: Kind) -> List<Stroke> {
+pub fn ways_to_draw(trail: Stroke, kind: Kind) -> List<Stroke> {
   if trail.is_closed {
     return List.filled_by(trail.steps.size, at => {
       step = trail.steps[at]
