@@ -5,7 +5,7 @@ pub module
 
 import ./core/graph { Graph, Link, Move, Route, edge_of, is_forward }
 import ./core/joints { is_unbroken, refuse_order }
-import ./core/numbering { Numbering, number_nodes }
+import ./core/numbering { Numbering, find_number, number_nodes }
 import ./core/outset { Outset, solve_from }
 import ./core/promises { input_of, is_less, is_on_sheet }
 import ./core/sheet { Point }
@@ -161,8 +161,29 @@ pub fn cover_numbered<Edge: Copy>(
 // is the plain cover.
 pub data CoverFrom<Edge, Node> { cover: Cover<Edge, Node>, is_start_used: Bool }
 
-// Has the trails of `cover_numbered`, but the earliest that may begin at `start` comes first, and
-// begins there. A start that's out of range isn't a failure, and just isn't used.
+// Gives the trails of `cover`, but the earliest that may begin at `start` comes first, and begins
+// there. A closed trail may begin at any of its nodes, and an open one at its start, or at its far
+// end if it's undirected. `start` is matched by `is_before`, like any other node.
+pub fn cover_from<Edge: Copy, Node: Copy>(
+  edges: [Edge],
+  kind: Kind,
+  ends: fn(Edge) -> (Node, Node),
+  is_before: fn(Node, Node) -> Bool,
+  start: Node,
+) -> CoverFrom<Edge, Node> {
+  Numbering { nodes, links, mentions } = number_nodes(edges, ends, is_before)
+  numbered = Graph { kind, node_count: nodes.size, links }
+  Outset { solution, is_start_used } = solve_from(numbered, find_number(nodes, start, is_before))
+  found = cover_of(edges, nodes, solution)
+  for trail in found.trails {
+    if not is_unbroken(trail, mentions, is_before) { refuse_order() }
+  }
+
+  CoverFrom { cover: found, is_start_used }
+}
+
+// Begins the trails of `cover_numbered` in the same way. A start that's out of range isn't a
+// failure, and just isn't used.
 pub fn cover_numbered_from<Edge: Copy>(
   edges: [Edge],
   kind: Kind,

@@ -137,6 +137,16 @@ pub fn number_nodes<Edge, Node: Copy>(
   Numbering { nodes, links, mentions }
 }
 
+// The number of the node that's the same as `wanted`, if there is one.
+pub fn find_number<Node: Copy>(
+  nodes: [Node],
+  wanted: Node,
+  is_before: fn(Node, Node) -> Bool,
+) -> Size? {
+  number = nodes.partition_point(node => is_before(node, wanted))
+  if number == nodes.size or is_before(wanted, nodes[number]) { none } else { number }
+}
+
 // The claims above are written in terms of these definitions, which are never compiled.
 
 // The number that an end has been given, or -1 if there's no such position.

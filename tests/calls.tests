@@ -32,6 +32,23 @@ test "cover_numbered asks for each edge's ends once" (pairs: List<(Node, Node)>,
   expect asked.sorted() == edges
 }
 
+test "a cover from a preferred start asks for each edge's ends once" (
+  pairs: List<(Node, Node)>,
+  kind: Kind,
+  start: Node,
+  is_numbered: Bool,
+) {
+  edges = List<Int>.filled_by(pairs.size, index => index)
+  var asked = List<Int>()
+  _ = if is_numbered {
+    euler.cover_numbered_from(edges, kind, node_count, edge => ask(pairs, edge, edit asked), start)
+  } else {
+    euler.cover_from(edges, kind, edge => ask(pairs, edge, edit asked), (a, b) => a < b, Int(start))
+  }
+
+  expect asked.sorted() == edges
+}
+
 test "a plan asks once for each edge's ends, and for the position of each node with an edge" (
   pairs: List<(Node, Node)>,
   kind: Kind,

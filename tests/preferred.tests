@@ -9,8 +9,11 @@ const node_count = 7
 type Node = Int where 0 <= it < node_count
 type Found = CoverFrom<Pair, Int>
 
+// Both calls have to give this answer.
 fn cover_from(edges: [Pair], kind: Kind, start: Int) -> Found {
-  euler.cover_numbered_from(edges, kind, node_count, edge => edge, start)
+  found = euler.cover_numbered_from(edges, kind, node_count, edge => edge, start)
+  expect euler.cover_from(edges, kind, edge => edge, (a, b) => a < b, start) == found
+  found
 }
 
 fn plain_cover(edges: [Pair], kind: Kind) -> Cover<Pair, Int> {
@@ -97,6 +100,32 @@ test "a directed trail isn't reversed to begin at its end" {
   expect_unused([(0, 1), (1, 2)], :directed, 2)
 }
 
+test "the start is matched by the caller's order, and named as it's first mentioned" {
+  edges: List<(Text, Text)> = [("a", "B"), ("b", "c"), ("c", "a")]
+  found = euler.cover_from(
+    edges,
+    :directed,
+    edge => edge,
+    (a, b) => a.lower_ascii() < b.lower_ascii(),
+    "b",
+  )
+
+  expect found.is_start_used and found.cover.is_circuit()
+  trail = found.cover.trails[0]
+  expect trail.steps.map(step => step.index) == [1, 2, 0]
+  expect trail.start == "B" and trail.end == "B"
+}
+
+test "a ring is read from a known fragment, by nodes that borrow from the fragments" {
+  fragments: List<Text> = ["ACG", "CGT", "GTA", "TAC"]
+  known = fragments[2][..2]
+  found =
+    euler.cover_from(fragments, :directed, text => (text[..2], text[1..]), (a, b) => a < b, known)
+
+  expect found.is_start_used
+  expect found.cover.trails[0].steps.map(step => step.edge) == ["GTA", "TAC", "ACG", "CGT"]
+}
+
 // A slow, plain answer from the words of the ticket, given the plain cover.
 fn preferring(plain: Cover<Pair, Int>, kind: Kind, start: Int) -> Found {
   for index, trail in plain.trails {
@@ -115,6 +144,30 @@ test "every start gives what the plain model does" (pairs: List<(Node, Node)>, k
     expect found == preferring(plain_cover(edges, kind), kind, start)
     model.expect_valid(edges, kind, found.cover.trails)
   }
+}
+
+type Spelling = Int where 0 <= it < 3 * node_count
+
+// This order runs downward, and three numbers are one node.
+test "a start that ties with other values is the same node as them" (
+  pairs: List<(Spelling, Spelling)>,
+  kind: Kind,
+  start: Spelling,
+) {
+  edges = pairs.map(((from, to)) => (Int(from), Int(to)))
+  mentions = edges.flat_map(edge => [edge.0, edge.1])
+  named = edges.map(edge => (first_name(mentions, edge.0), first_name(mentions, edge.1)))
+  plain = euler.cover(named, kind, edge => edge, (a, b) => a > b)
+  expected = preferring(plain, kind, first_name(mentions, start))
+
+  found = euler.cover_from(edges, kind, edge => edge, (a, b) => a / 3 > b / 3, Int(start))
+  expect found.is_start_used == expected.is_start_used
+  expect indexes(found) == indexes(expected) and ends_of(found) == ends_of(expected)
+  expect found.cover.unbalanced == plain.unbalanced and found.cover.pieces == plain.pieces
+}
+
+fn first_name(mentions: [Int], number: Int) -> Int {
+  mentions.first_where(each => each / 3 == number / 3) else number
 }
 
 type SmallGraph = List<(Node, Node)> where it.size <= 6
