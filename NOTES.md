@@ -29,6 +29,7 @@ None.
 - The earliest trail of the plain cover that may begin there, as in a plan, comes first. A closed one begins at its first visit to the node. The rest keep their order, and the report is the plain cover's.
 - If no trail may begin there, the answer is the plain cover and says so. A trail is never cut or turned against its edges to begin there, since rules 3 and 4 come first.
 - It's matched by the caller's order, and named as the edges first mention it. A number that's out of range isn't a failure.
+- It isn't used if a faulty order matches it with several nodes, as `<` does a NaN, or with only some of one node's mentions.
 
 ## Other rules of plans
 - A plan has the plain cover's trails, report and names. The pen begins at home, each time hops to the nearest place where a trail not yet drawn may begin, and doesn't return home.

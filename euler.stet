@@ -5,7 +5,7 @@ pub module
 
 import ./core/graph { Graph, Link, Move, Route, edge_of, is_forward }
 import ./core/joints { is_unbroken, refuse_order }
-import ./core/numbering { Numbering, find_number, number_nodes }
+import ./core/numbering { Numbering, number_nodes }
 import ./core/outset { Outset, solve_from }
 import ./core/promises { input_of, is_less, is_on_sheet }
 import ./core/sheet { Point }
@@ -171,9 +171,11 @@ pub fn cover_from<Edge: Copy, Node: Copy>(
   is_before: fn(Node, Node) -> Bool,
   start: Node,
 ) -> CoverFrom<Edge, Node> {
-  Numbering { nodes, links, mentions } = number_nodes(edges, ends, is_before)
+  numbering = number_nodes(edges, ends, is_before)
+  number = numbering.number_for(start, is_before)
+  Numbering { nodes, links, mentions } = take numbering
   numbered = Graph { kind, node_count: nodes.size, links }
-  Outset { solution, is_start_used } = solve_from(numbered, find_number(nodes, start, is_before))
+  Outset { solution, is_start_used } = solve_from(numbered, number)
   found = cover_of(edges, nodes, solution)
   for trail in found.trails {
     if not is_unbroken(trail, mentions, is_before) { refuse_order() }

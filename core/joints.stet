@@ -34,7 +34,7 @@ pub fn refuse_order() -> never {
   panic("is_before isn't a valid order on these nodes, as when a float is NaN")
 }
 
-fn is_same<Node>(a: Node, b: Node, is_before: fn(Node, Node) -> Bool) -> Bool {
+pub fn is_same<Node>(a: Node, b: Node, is_before: fn(Node, Node) -> Bool) -> Bool {
   not is_before(a, b) and not is_before(b, a)
 }
 

@@ -1,5 +1,6 @@
 // Gives numbers to nodes that can only be compared.
 import ./graph { Link }
+import ./joints { is_same }
 import ./promises { all_ends }
 
 // `nodes` has each different node once, in order, and a node's number is its index there.
@@ -137,14 +138,25 @@ pub fn number_nodes<Edge, Node: Copy>(
   Numbering { nodes, links, mentions }
 }
 
-// The number of the node that's the same as `wanted`, if there is one.
-pub fn find_number<Node: Copy>(
-  nodes: [Node],
+// The number of the one node that's the same as `wanted`. It's none if a faulty order matches
+// several nodes, as < does a NaN, or only some of one node's mentions.
+pub fn Numbering.number_for<Node: Copy>(
+  self,
   wanted: Node,
   is_before: fn(Node, Node) -> Bool,
 ) -> Size? {
-  number = nodes.partition_point(node => is_before(node, wanted))
-  if number == nodes.size or is_before(wanted, nodes[number]) { none } else { number }
+  number = @nodes.partition_point(node => is_before(node, wanted))
+  if @nodes.partition_point(node => not is_before(wanted, node)) != number + 1 { return none }
+
+  // A trail could set out along any of the node's edges.
+  for index, link in @links {
+    if link.from == number and not is_same(@mentions[2 * index], wanted, is_before) { return none }
+    if link.to == number and not is_same(@mentions[2 * index + 1], wanted, is_before) {
+      return none
+    }
+  }
+
+  number
 }
 
 // The claims above are written in terms of these definitions, which are never compiled.

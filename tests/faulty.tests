@@ -12,8 +12,12 @@ const home = Position { x: 0, y: 0 }
 
 fn expect_refused(strokes: [Stroke], is_before: fn(Point, Point) -> Bool) {
   kind = each(Kind.all)
-  sim.allow_panics(2)
+  sim.allow_panics(3)
   expect tasks.isolated(() => euler.cover(strokes, kind, stroke => stroke, is_before)) fails
+  expect tasks.isolated(() => {
+    euler.cover_from(strokes, kind, stroke => stroke, is_before, strokes[0].0)
+  }) fails
+
   expect tasks.isolated(() => {
     euler.plan(strokes, kind, stroke => stroke, is_before, _ => home, home)
   }) fails tasks.StopReport { .. }
@@ -51,7 +55,7 @@ fn is_same<Node>(a: Node, b: Node, is_before: fn(Node, Node) -> Bool) -> Bool {
   not is_before(a, b) and not is_before(b, a)
 }
 
-type Call = cover | plan
+type Call = cover | cover_from | plan
 
 fn Call.trails<Node: Copy + Owned>(
   self,
@@ -61,6 +65,11 @@ fn Call.trails<Node: Copy + Owned>(
 ) -> List<Trail<(Node, Node), Node>> {
   if self is :cover {
     return euler.cover(edges, kind, edge => edge, is_before).trails
+  }
+
+  if self is :cover_from {
+    (_, start) = edges.last() else return []
+    return euler.cover_from(edges, kind, edge => edge, is_before, start).cover.trails
   }
 
   // Each node is nearer to home than the one before it, so that trails are turned and restarted.
@@ -145,4 +154,55 @@ test "no trail jumps, whichever nodes are said to be before which" (
   kind: Kind,
 ) {
   expect_no_jump(edges, kind, (a, b) => a != b and before.has((a, b)))
+}
+
+test "a start that's NaN isn't taken to be the lowest node" {
+  strokes: List<Stroke> = [((1.0, 0.0), (2.0, 0.0)), ((2.0, 0.0), (1.0, 0.0))]
+  kind = each(Kind.all)
+  found = euler.cover_from(strokes, kind, stroke => stroke, (a, b) => a < b, (nan, 0.0))
+  expect not found.is_start_used
+  expect found.cover == euler.cover(strokes, kind, stroke => stroke, (a, b) => a < b)
+}
+
+// 10 and 11 are one node, named 10. The start is near enough to 10, but the trail leaves from 11.
+test "a tolerance doesn't set out from a value that it can tell from the start" {
+  edges: List<(Int, Int)> = [(20, 10), (11, 20)]
+  found = euler.cover_from(edges, :directed, edge => edge, (a, b) => a < b - 1, 9)
+  expect not found.is_start_used
+  expect found.cover == euler.cover(edges, :directed, edge => edge, (a, b) => a < b - 1)
+}
+
+test "a start that's said to be used is where the first trail begins, whatever the order" (
+  edges: List<(Choice, Choice)>,
+  before: List<(Choice, Choice)>,
+  kind: Kind,
+) {
+  sim.allow_panics(5)
+  for start in 0..5 {
+    expect_honest(edges, kind, (a, b) => a != b and before.has((a, b)), start)
+  }
+}
+
+fn expect_honest(
+  edges: [(Choice, Choice)],
+  kind: Kind,
+  is_before: fn(Choice, Choice) -> Bool,
+  start: Choice,
+) {
+  found = tasks.isolated(() => {
+    euler.cover_from(edges, kind, edge => edge, is_before, start)
+  }) catch tasks.StopReport(_) {
+    expect not is_valid(edges.flat_map(edge => [edge.0, edge.1]), is_before)
+    return
+  }
+
+  if not found.is_start_used {
+    expect found.cover == euler.cover(edges, kind, edge => edge, is_before)
+    return
+  }
+
+  trail = found.cover.trails[0]
+  step = trail.steps[0]
+  origin = if step.direction is :forward { step.edge.0 } else { step.edge.1 }
+  expect is_same(trail.start, start, is_before) and is_same(origin, start, is_before)
 }
