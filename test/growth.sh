@@ -1,6 +1,7 @@
 #!/bin/sh
 # Checks that cover_numbered's work for each edge doesn't grow with the graph. It counts
 # instructions, which unlike a time don't depend on the cache or on what else the machine is doing.
+# Given `from`, it checks cover_numbered_from instead.
 set -eu
 
 small=2000
@@ -31,8 +32,8 @@ for shape in $shapes; do
   small_setup=$(instructions "$shape" $small none)
   large_setup=$(instructions "$shape" $large none)
   for kind in directed undirected; do
-    small_total=$(instructions "$shape" $small $kind)
-    large_total=$(instructions "$shape" $large $kind)
+    small_total=$(instructions "$shape" $small $kind "$@")
+    large_total=$(instructions "$shape" $large $kind "$@")
     small_each=$(((small_total - small_setup) / small))
     large_each=$(((large_total - large_setup) / large))
     echo "$shape, $kind: $small_each instructions an edge, and then $large_each"
