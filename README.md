@@ -1,6 +1,6 @@
 # euler
 
-Covers every edge of a directed or undirected multigraph exactly once, with the fewest possible trails, by Hierholzer's algorithm. If a single circuit exists, that's the result. If not, it names the nodes that prevent one. Loops and parallel edges are fine. For a plotter, it can also [plan](#plans) the pen's way from trail to trail.
+Covers every edge of a directed or undirected multigraph exactly once, with the fewest possible trails, by Hierholzer's algorithm. If a single circuit exists, that's the result. If not, it names the nodes that prevent one. Loops and parallel edges are fine. A cover can begin at a [preferred start](#a-preferred-start), such as a depot. For a plotter, it can also [plan](#plans) the pen's way from trail to trail.
 
 Add it to a Stet program with `stet add DIR local/euler`, where DIR is this folder. This program chains overlapping fragments, each of which is an edge from its first two letters to its last two:
 
@@ -49,6 +49,54 @@ With no edges, all three lists are empty and `is_circuit()` is false.
 The same input always gives the same cover. Open trails come first and then closed ones, each in the order of their starting nodes.
 
 A plain cover doesn't recurse. On a small server, a million edges took from under 0.1 s for one long path to about 0.7 s for a sparse random graph. Ten million took 10 to 20 times as long.
+
+## A preferred start
+
+A plain circuit begins at its lowest node. To set out from another, name it. This program walks every street on a round from the depot:
+
+```stet
+import local/euler
+
+fn main() {
+  streets: List<(Text, Text)> = [
+    ("bakery", "church"),
+    ("church", "depot"),
+    ("depot", "school"),
+    ("school", "bakery"),
+  ]
+
+  found = euler.cover_from(streets, :undirected, street => street, (a, b) => a < b, "depot")
+  if not found.is_start_used { Console.print("no trail can begin at the depot") }
+  for trail in found.cover.trails {
+    var walk = "{trail.start}"
+    for step in trail.steps {
+      (first, second) = step.edge
+      walk.add(" to {if step.direction is :forward { second } else { first }}")
+    }
+
+    Console.print(walk)
+  }
+}
+```
+
+```text
+depot to school to bakery to church to depot
+```
+
+The calls are `cover_from(edges, kind, ends, is_before, start)` and `cover_numbered_from(edges, kind, node_count, ends, start)`, and they take about as long as the plain ones. Both return a `CoverFrom`:
+
+| Member | What it is |
+|-|-|
+| `is_start_used` | Whether the first trail begins at `start`. If not, `cover` is the plain cover |
+| `cover` | A `Cover`, whose `is_circuit()`, `unbalanced` and `pieces` are as in the plain cover |
+
+The earliest trail of the plain cover that may begin at `start` comes first, and the others follow in their usual order. A closed trail goes round the same way, from its first visit to the node. An undirected trail that ended there is reversed, as in a [plan](#plans), so a loop is still forward. `start` is matched by your order, and the trail names it as the edges first mention it.
+
+**Check `is_start_used`,** since a start that can't be used isn't a failure. That happens if:
+
+- The node has no edges, or its number is out of range. An edge with an unknown node still fails with `UnknownNode`.
+- Open trails only pass through the node, or are directed and end there. Beginning there would take an extra trail.
+- Your order is faulty, and matches it with several nodes, as `<` does a NaN, or with only some of one node's mentions.
 
 ## Plans
 

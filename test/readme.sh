@@ -25,3 +25,7 @@ CA GA"
 block stet 2 > src/main.stet
 stet build src/main.stet --dev -o example
 test "$(./example)" = "$(block text 1)"
+
+block stet 3 > src/main.stet
+stet build src/main.stet --dev -o example
+test "$(./example)" = "$(block text 2)"
