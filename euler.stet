@@ -6,7 +6,7 @@ pub module
 import ./core/graph { Graph, Link, Move, Route, edge_of, is_forward }
 import ./core/joints { is_unbroken, refuse_order }
 import ./core/numbering { Numbering, number_nodes }
-import ./core/outset { Outset, solve_from }
+import ./core/outset { solve_from }
 import ./core/promises { input_of, is_less, is_on_sheet }
 import ./core/sheet { Point }
 import ./core/solution { Solution, solve }
@@ -15,6 +15,7 @@ import ./lemmas/answer { shows_route, shows_solution }
 import ./lemmas/hops { shows_points }
 import ./lemmas/names
 import ./lemmas/report { is_in_use }
+import ./lemmas/start as starts
 import ./core/rules
 
 // Whether the edges are :directed, from their first end to their second, or :undirected.
@@ -83,6 +84,11 @@ pub fn cover<Edge: Copy, Node: Copy>(
 
   // Of several values that are the same node, results have the one that the edges mention first.
   claim if is_order { promises.uses_first_names(input, is_before, result) }
+
+  // This lets `cover_from` prove that it gives the same cover when its start isn't used.
+  spec named = number_nodes(edges, ends, is_before)
+  spec plain = Graph { kind, node_count: named.nodes.size, links: named.links }
+  claim identical(result, cover_graph(edges, named.nodes, plain))
 
   Numbering { nodes, links, mentions } = number_nodes(edges, ends, is_before)
   numbered = Graph { kind, node_count: nodes.size, links }
@@ -171,17 +177,60 @@ pub fn cover_from<Edge: Copy, Node: Copy>(
   is_before: fn(Node, Node) -> Bool,
   start: Node,
 ) -> CoverFrom<Edge, Node> {
+  spec input = input_of(edges, kind, ends)
+  spec is_order = is_strict_weak_order(input.ends, is_before)
+
+  // If the start is said to be used, the first trail begins there, even if the order is faulty.
+  claim if result.is_start_used {
+    promises.begins_at(input, is_before, result.cover.trails, start)
+  }
+
+  // Otherwise this is the plain cover, and none of its trails may begin there.
+  claim if cover(edges, kind, ends, is_before) returns plain {
+    result.is_start_used or identical(result.cover, plain)
+  }
+
+  claim if is_strict_weak_order(input.ends + [start], is_before) {
+    result.is_start_used or promises.none_may_begin(input, is_before, result.cover.trails, start)
+  }
+
+  // It keeps a cover's promises, which are explained in `cover`.
+  claim promises.is_cover(input, is_before, result.cover.trails)
+  claim if is_order {
+    promises.is_best_and_explained(input, is_before, result.cover)
+  }
+
   numbering = number_nodes(edges, ends, is_before)
   number = numbering.number_for(start, is_before)
   Numbering { nodes, links, mentions } = take numbering
   numbered = Graph { kind, node_count: nodes.size, links }
-  Outset { solution, is_start_used } = solve_from(numbered, number)
-  found = cover_of(edges, nodes, solution)
-  for trail in found.trails {
-    if not is_unbroken(trail, mentions, is_before) { refuse_order() }
+  outset = solve_from(numbered, number)
+  found = cover_of(edges, nodes, outset.solution)
+  proof answer.keeps_each_edge(input, nodes, numbered, outset.solution, found)
+  proof starts.is_begun_at(input, is_before, start, nodes, numbered, number, outset, found)
+  proof if is_order {
+    starts.keeps_promises(input, is_before, nodes, numbered, outset.solution, found)
   }
 
-  CoverFrom { cover: found, is_start_used }
+  proof if is_strict_weak_order(input.ends + [start], is_before) {
+    prove is_order
+    starts.is_not_passed_over(input, is_before, start, nodes, numbered, number, outset, found)
+  }
+
+  prove every trail in found.trails { joints.is_made_of(input, trail) }
+  prove identical(input.ends, mentions)
+  for _at, trail in found.trails {
+    invariant every done in found.trails[.._at] { promises.is_trail(input, is_before, done) }
+
+    is_sound = is_unbroken(trail, mentions, is_before)
+
+    // A valid order is never refused.
+    prove if is_order { is_sound }
+    if not is_sound { refuse_order() }
+  }
+
+  prove every trail in found.trails { promises.is_trail(input, is_before, trail) }
+  CoverFrom { cover: found, is_start_used: outset.is_start_used }
 }
 
 // Begins the trails of `cover_numbered` in the same way. A start that's out of range isn't a
@@ -193,10 +242,40 @@ pub fn cover_numbered_from<Edge: Copy>(
   ends: fn(Edge) -> (Int, Int),
   start: Int,
 ) -> CoverFrom<Edge, Int> fails UnknownNode {
+  spec input = input_of(edges, kind, ends)
+
+  // Edges are refused as in `cover_numbered`, whatever the start.
+  claim succeeds == every edge in edges { is_in_range(ends(edge), node_count) }
+  claim if fails error { is_first_unknown(edges, node_count, ends, error) }
+
+  // The rest are explained in `cover_from`.
+  claim if succeeds and result.is_start_used {
+    promises.begins_at(input, is_less, result.cover.trails, start)
+  }
+
+  claim if succeeds and not result.is_start_used {
+    identical(result.cover, cover_numbered(edges, kind, node_count, ends))
+  }
+
+  claim if succeeds and not result.is_start_used {
+    promises.none_may_begin(input, is_less, result.cover.trails, start)
+  }
+
+  claim if succeeds { promises.is_cover(input, is_less, result.cover.trails) }
+  claim if succeeds { promises.is_best_and_explained(input, is_less, result.cover) }
+
   numbered = Graph { kind, node_count, links: checked_links(edges, node_count, ends) }
   nodes = List<Int>.filled_by(node_count, node => node)
-  Outset { solution, is_start_used } = solve_from(numbered, Size.of(start))
-  CoverFrom { cover: cover_of(edges, nodes, solution), is_start_used }
+  number = Size.of(start)
+
+  // Each node is its own number, so the lemmas about `cover_from` apply.
+  prove answer.is_renaming(input, is_less, nodes, numbered)
+  outset = solve_from(numbered, number)
+  found = cover_of(edges, nodes, outset.solution)
+  proof starts.keeps_promises(input, is_less, nodes, numbered, outset.solution, found)
+  proof starts.is_begun_at(input, is_less, start, nodes, numbered, number, outset, found)
+  proof starts.is_not_passed_over(input, is_less, start, nodes, numbered, number, outset, found)
+  CoverFrom { cover: found, is_start_used: outset.is_start_used }
 }
 
 // A place on the sheet. Each coordinate has to be from -1,000,000,000 to 1,000,000,000.

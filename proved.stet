@@ -2,7 +2,7 @@
 // and plans proved for the kinds of node that callers use, with any `ends`, order and `position`.
 // This file has no `pub module` line, so callers can't import it.
 import ./core/promises
-import ./euler { Cover, Kind, OutOfRange, Plan, Position, UnknownNode }
+import ./euler { Cover, CoverFrom, Kind, OutOfRange, Plan, Position, UnknownNode }
 
 pub data Edge { label: Text, weight: F64 }
 pub data Point { x: F64, y: F64 }
@@ -51,6 +51,46 @@ pub fn cover_numbers(
   ends: fn(Edge) -> (Int, Int),
 ) -> Cover<Edge, Int> fails UnknownNode {
   euler.cover_numbered(edges, kind, node_count, ends)
+}
+
+pub fn cover_texts_from(
+  edges: [Edge],
+  kind: Kind,
+  ends: fn(Edge) -> (Text, Text),
+  is_before: fn(Text, Text) -> Bool,
+  start: Text,
+) -> CoverFrom<Edge, Text> {
+  euler.cover_from(edges, kind, ends, is_before, start)
+}
+
+pub fn cover_points_from(
+  edges: [Edge],
+  kind: Kind,
+  ends: fn(Edge) -> (Point, Point),
+  is_before: fn(Point, Point) -> Bool,
+  start: Point,
+) -> CoverFrom<Edge, Point> {
+  euler.cover_from(edges, kind, ends, is_before, start)
+}
+
+pub fn cover_fragments_from(
+  edges: [Text],
+  kind: Kind,
+  ends: fn(Text) -> (Str, Str),
+  is_before: fn(Str, Str) -> Bool,
+  start: Str,
+) -> CoverFrom<Text, Str> {
+  euler.cover_from(edges, kind, ends, is_before, start)
+}
+
+pub fn cover_numbers_from(
+  edges: [Edge],
+  kind: Kind,
+  node_count: Size,
+  ends: fn(Edge) -> (Int, Int),
+  start: Int,
+) -> CoverFrom<Edge, Int> fails UnknownNode {
+  euler.cover_numbered_from(edges, kind, node_count, ends, start)
 }
 
 pub fn plan_points(

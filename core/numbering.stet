@@ -145,11 +145,29 @@ pub fn Numbering.number_for<Node: Copy>(
   wanted: Node,
   is_before: fn(Node, Node) -> Bool,
 ) -> Size? {
+  proved require @mentions.size == 2 * @links.size
+
+  // Whatever the order, nothing that has this number can be told from `wanted`.
+  claim if result is some(found) {
+    only_stands_for(@mentions, is_before, @nodes, @links, found, wanted)
+  }
+
+  // A valid order finds the number if there is one.
+  claim if is_strict_weak_order(@mentions + [wanted], is_before)
+      and is_sorted_numbering(@mentions, is_before, @nodes, @links) {
+    misses_no_end(@mentions, is_before, @links, result, wanted)
+  }
+
   number = @nodes.partition_point(node => is_before(node, wanted))
   if @nodes.partition_point(node => not is_before(wanted, node)) != number + 1 { return none }
 
   // A trail could set out along any of the node's edges.
   for index, link in @links {
+    invariant every position in 0..2 * index {
+      number_at(@links, position) != number
+        or promises.is_same(@mentions[position], wanted, is_before)
+    }
+
     if link.from == number and not is_same(@mentions[2 * index], wanted, is_before) { return none }
     if link.to == number and not is_same(@mentions[2 * index + 1], wanted, is_before) {
       return none
@@ -201,6 +219,52 @@ pub spec fn is_named_by<Node: Exact>(
   0 <= number < nodes.size and any earlier, node in given {
     earlier <= position and number_at(links, earlier) == number and identical(node, nodes[number])
   }
+}
+
+// Whether a number's node, and each end that has that number, is the same as `wanted`.
+pub spec fn only_stands_for<Node: Copy>(
+  given: [Node],
+  is_before: fn(Node, Node) -> Bool,
+  nodes: [Node],
+  links: [Link],
+  number: Size,
+  wanted: Node,
+) -> Bool {
+  stands_for(nodes, number, wanted, is_before) and every position, end in given {
+    if number_at(links, position) == number { promises.is_same(end, wanted, is_before) }
+  }
+}
+
+// Whether each end that's the same as `wanted` has this number, so that with none, no end is.
+pub spec fn misses_no_end<Node: Copy>(
+  given: [Node],
+  is_before: fn(Node, Node) -> Bool,
+  links: [Link],
+  number: Size?,
+  wanted: Node,
+) -> Bool {
+  every position, end in given {
+    if promises.is_same(end, wanted, is_before) {
+      number is some(found) and found == number_at(links, position)
+    }
+  }
+}
+
+// Whether the nodes are ends, in order, and each end has the number of one that's the same as it.
+spec fn is_sorted_numbering<Node: Exact>(
+  given: [Node],
+  is_before: fn(Node, Node) -> Bool,
+  nodes: [Node],
+  links: [Link],
+) -> Bool {
+  is_in_order(nodes, is_before)
+    and (every node in nodes {
+      any end in given { identical(end, node) }
+    })
+    and every position, end in given {
+      Size.of(number_at(links, position)) is some(number)
+        and stands_for(nodes, number, end, is_before)
+    }
 }
 
 spec fn is_in_order<Node: Exact>(nodes: [Node], is_before: fn(Node, Node) -> Bool) -> Bool {

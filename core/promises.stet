@@ -258,7 +258,7 @@ pub spec fn uses_first_names<Edge: Copy, Node: Copy>(
     and every node in found.pieces { is_first_name(input, is_before, node) }
 }
 
-// The rest are the words of plans. A node's position is that of its first name.
+// Next are the words of plans. A node's position is that of its first name.
 
 pub spec fn is_on_sheet(position: Position) -> Bool {
   position.x.abs() <= 1_000_000_000 and position.y.abs() <= 1_000_000_000
@@ -356,4 +356,42 @@ pub spec fn measures_hops<Edge: Copy, Node: Copy>(
   plan.hops.size == plan.trails.size and every turn, trail in plan.trails {
     identical(plan.hops[turn], F64(reach(position, home, plan.trails, turn, trail.start)).sqrt())
   }
+}
+
+// The rest are the words of a preferred start.
+
+// Whether there's a first trail, and both its `start` and its first step are at this node.
+pub spec fn begins_at<Edge: Copy, Node: Copy>(
+  input: Input<Edge, Node>,
+  is_before: fn(Node, Node) -> Bool,
+  trails: [Trail<Edge, Node>],
+  node: Node,
+) -> Bool {
+  trails.size > 0
+    and is_same(trails[0].start, node, is_before)
+    and trails[0].steps.size > 0
+    and trails[0].steps[0].index < input.edges.size
+    and is_same(origin(input, trails[0].steps[0]), node, is_before)
+}
+
+pub spec fn none_may_begin<Edge: Copy, Node: Copy>(
+  input: Input<Edge, Node>,
+  is_before: fn(Node, Node) -> Bool,
+  trails: [Trail<Edge, Node>],
+  node: Node,
+) -> Bool {
+  every trail in trails { not may_begin(input, is_before, trail, node) }
+}
+
+// What `cover` claims of its answer, apart from `is_cover`.
+pub spec fn is_best_and_explained<Edge: Copy, Node: Copy>(
+  input: Input<Edge, Node>,
+  is_before: fn(Node, Node) -> Bool,
+  found: Cover<Edge, Node>,
+) -> Bool {
+  no_cover_has_fewer(input, is_before, found.trails.size)
+    and found.is_circuit() == has_circuit(input, is_before)
+    and names_unbalanced(input, is_before, found.unbalanced)
+    and names_pieces(input, is_before, found.pieces)
+    and uses_first_names(input, is_before, found)
 }
