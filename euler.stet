@@ -273,7 +273,6 @@ pub fn cover_numbered_from<Edge: Copy>(
   outset = solve_from(numbered, number)
   found = cover_of(edges, nodes, outset.solution)
   proof starts.keeps_promises(input, is_less, nodes, numbered, outset.solution, found)
-  proof starts.is_begun_at(input, is_less, start, nodes, numbered, number, outset, found)
   proof starts.is_not_passed_over(input, is_less, start, nodes, numbered, number, outset, found)
   CoverFrom { cover: found, is_start_used: outset.is_start_used }
 }

@@ -1,7 +1,7 @@
 // Makes a cover set out from a node that the caller prefers, if one of its routes may begin there.
 import ./graph { Graph, Route }
 import ./restart { begun_at, is_offset, is_redrawing, node_at }
-import ./rules { is_cover, is_trail, may_begin, times, total_times }
+import ./rules { is_cover, is_trail, may_begin }
 import ./solution { Solution, is_solution, solve }
 
 pub data Outset { solution: Solution, is_start_used: Bool }
@@ -19,7 +19,7 @@ pub fn solve_from(graph: Graph, start: Size?) -> Outset {
   var solution = solve(graph)
   node = start else return Outset { solution, is_start_used: false }
   for index in 0..solution.routes.size {
-    invariant solution == solve(graph)
+    // So the route that's moved is the earliest that may begin there.
     invariant every passed in solution.routes[..index] { not may_begin(graph, passed, node) }
 
     offset = first_offset(graph, solution.routes[index], node) else continue
@@ -64,6 +64,4 @@ proof fn moving_keeps_the_cover(graph: Graph, routes: [Route], index: Int, first
   require is_cover(graph, routes), 0 <= index < routes.size
   require is_redrawing(graph, routes[index], first)
   claim is_cover(graph, [first] + routes[..index] + routes[index + 1..])
-
-  prove routes == routes[..index] + [routes[index]] + routes[index + 1..]
 }

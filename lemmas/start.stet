@@ -1,8 +1,8 @@
 // A numbered graph's routes set out from a number just as the caller's trails do from its node.
 import ../core/graph { Graph, Route }
-import ../core/numbering { is_named_by, number_at }
+import ../core/numbering { is_named_by }
 import ../core/outset { Outset, sets_out }
-import ../core/promises { Input, is_same }
+import ../core/promises { Input }
 import ../core/rules
 import ../core/solution { Solution, is_solution }
 import ../euler { Cover, Trail }
@@ -73,12 +73,7 @@ proof fn begins_at_its_number<Edge: Copy, Node: Copy>(
   require promises.may_begin(input, is_before, trail, start)
   claim number is some(found) and rules.may_begin(graph, route, found)
 
-  if trail.is_closed {
-    prove every at, step in trail.steps {
-      identical(promises.origin(input, step), input.ends[route.moves[at]])
-        and number_at(graph.links, route.moves[at]) == rules.tail(graph, route.moves[at])
-    }
-  } else {
+  if not trail.is_closed {
     // An open trail starts at an end of its first edge, and stops at an end of its last.
     last = route.moves[route.moves.size - 1]
     prove is_named_by(input.ends, nodes, graph.links, route.moves[0])
