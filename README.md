@@ -164,6 +164,15 @@ These hold of the answer that `cover` or `cover_numbered` gives you, in your own
 
 Once the nodes are numbered, the search always ends, never panics and doesn't recurse, so no trail is too long for the stack. Those claims are on `solve` in core/solution.stet.
 
+These hold of the answer that `cover_from` or `cover_numbered_from` gives you, and the claims are on those two functions.
+
+- If `is_start_used` is true, the first trail begins at your start: by your order, both its `start` and the end that its first step leaves are that node.
+- If it's false, the cover is just what the plain call returns, and none of its trails may begin there.
+- Either way it keeps a cover's promises: every edge exactly once, no jump, no directed edge backward, and the fewest trails. Its `is_circuit()`, its report and its names are right in the same way.
+- `cover_numbered_from` refuses the same edges as `cover_numbered`, with the same `UnknownNode`, whatever the start.
+
+Once the nodes and the start are numbered, the search always ends, never panics and doesn't recurse. Those claims are on `solve_from` in core/outset.stet.
+
 These hold of the answer that `plan` or `plan_numbered` gives you, and the claims are on those two functions.
 
 - A plan keeps a cover's promises: every edge exactly once, no jump within a trail, no directed edge backward, and the fewest trails. Its `is_circuit()`, its report and its names are right in the same way.
@@ -175,25 +184,28 @@ Once the nodes are numbered and placed, ordering the trails always ends, and cou
 
 ### Where the proofs stop
 
-- **Types.** Generic code is only proved for the types that this project gives it. proved.stet gives `cover` nodes that are Ints, Text, a Str borrowed from the edge, and a record of floats, and edges that are Text, a pair or a record. It gives `plan` nodes that are a Position or a borrowed Str. Other types run the same code, with no proof of their own.
+- **Types.** Generic code is only proved for the types that this project gives it. proved.stet gives `cover` nodes that are Ints, Text, a Str borrowed from the edge, and a record of floats, and edges that are Text, a pair or a record. It gives `cover_from` nodes that are Text, a borrowed Str or that record. It gives `plan` nodes that are a Position or a borrowed Str. Other types run the same code, with no proof of their own.
 - **Your functions.** For those types, the proofs cover any `ends`, `is_before` and `position` that have no effects.
-- **Your order.** It has to be a valid strict order on the ends that you give. If it isn't, it's still proved that each edge is travelled once, in a direction that it allows, and jumps are checked for as below. But there may be more trails than are needed, and `is_circuit()` and the report may be wrong. Nothing is then proved about a plan's hops.
+- **Your order.** It has to be a valid strict order on the ends that you give. If it isn't, it's still proved that each edge is travelled once, in a direction that it allows, and jumps are checked for as below. But there may be more trails than are needed, and `is_circuit()` and the report may be wrong. Nothing is then proved about a plan's hops. A preferred start that's said to be used is where the first trail begins under any order, but one may be passed over unless the order is valid on the ends and the start together.
 - **Calls that return.** That a whole call ends and never panics is proved only for plain covers of edges that are pairs of Ints, ordered by `<`. Running out of memory isn't covered.
 
 ## What's checked at run time
 
-On every call, `cover` and `plan` check your order in two ways, and panic if it fails either. A valid order passes both.
+On every call, `cover`, `cover_from` and `plan` check your order in two ways, and panic if it fails either. A valid order passes both.
 
 - It mustn't put any edge's first end before itself, as `<=` and `==` do.
 - By your order, each step has to start where the one before it ended, and a trail's `start`, `end` and `is_closed` have to be right.
 
 So a trail never jumps between two nodes that your order can tell apart. But `<` can't tell a NaN from any number, so an end that's NaN may still be joined to any node.
 
+`cover_from` also checks, on every call, that your start is the same as every mention of its node, and doesn't use it otherwise. A start that's NaN is only noticed if it matches several nodes.
+
 ## What's only tested
 
-- **Linear time.** bench/shapes.stet has ten shapes that would take quadratic time if work were repeated, or overflow a recursion. test/growth.sh fails if `cover_numbered` runs over 10% more instructions for each edge at 128,000 edges than at 2,000. It needs valgrind, and is skipped without it. test/large.stet checks both calls' covers of a million edges, and fails if one takes over 21 s of CPU time.
+- **Linear time.** bench/shapes.stet has ten shapes that would take quadratic time if work were repeated, or overflow a recursion. test/growth.sh fails if `cover_numbered` runs over 10% more instructions for each edge at 128,000 edges than at 2,000. test/growth_from.sh does the same for `cover_numbered_from`. They need valgrind, and are skipped without it. test/large.stet checks covers of a million edges, with and without a preferred start, and fails if one takes over 21 s of CPU time, or a ring over 10 s.
 - **Calls of your functions.** `ends` is called once for each edge, and `is_before` about as often as one sort needs (tests/calls.tests).
 - **Ties.** That covers the order of the trails, and that a loop is travelled forward.
+- **The rest of a preferred start.** When it's used, that the trails are the plain cover's, which one comes first, where a closed one begins, and the order of the others are compared with a slow model in tests/preferred.tests. Small graphs there also show that a start is only passed over when it would take an extra trail.
 - **The rest of a plan.** That its trails are the plain cover's, how its ties go, which way a closed trail goes round, and its `total` are compared with a slow model in tests/pen.tests. Which failure you get, and that `position` is called once for each node with an edge, have tests of their own.
 - **A plan's time.** test/plans.sh plans a million edges in six shapes, and fails if rows of dashes take over 10 s of CPU time, or another shape over 25 s. slow/plans.sh does that for all fourteen in bench/drawings.stet, and allows the two much slower ones 300 s.
 
