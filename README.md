@@ -153,40 +153,51 @@ On a small server, a million edges took 1 to 5 s as rows of dashes, scattered da
 
 ## What's proved
 
-These hold of the answer that `cover` or `cover_numbered` gives you, in your own edges and nodes, for every graph. The claims are on those two functions in euler.stet, in terms that core/promises.stet defines, and lemmas/ has the reasoning.
+These rules are proved for every graph, in terms of your own edges and nodes, if your order is valid. The proofs are for sample types of edge and node: see [where the proofs stop](#where-the-proofs-stop).
+
+**Every cover and plan,** with or without a preferred start:
 
 - Every edge is travelled exactly once, and never backward if it's directed.
 - Each step starts where the one before it ended, and a trail's `start`, `end` and `is_closed` are right.
 - No cover has fewer trails, and `is_circuit()` is true just when a single circuit exists.
-- The report has exactly the unbalanced nodes, and if the edges are disconnected, the lowest node of each piece, both in order. It's empty just when there's a circuit or there are no edges.
-- If your order can't tell several values apart, `cover` names that node as the edges first mention it.
-- `cover_numbered` refuses edges just when an end is out of range, and `UnknownNode` names the first such end.
+- The report has exactly the unbalanced nodes, and if the edges are disconnected, the lowest node of each piece, both in order. So it's empty just when there's a circuit or there are no edges.
+- If your order can't tell several values apart, that node is named as the edges first mention it.
 
-Once the nodes are numbered, the search always ends, never panics and doesn't recurse, so no trail is too long for the stack. Those claims are on `solve` in core/solution.stet.
+**A preferred start:**
 
-These hold of the answer that `cover_from` or `cover_numbered_from` gives you, and the claims are on those two functions.
+- If `is_start_used` is true, the first trail's `start` is that node, and its first step leaves from there.
+- If it's false, you get just what the plain call returns, and none of those trails [may begin](#plans) there.
 
-- If `is_start_used` is true, the first trail begins at your start: by your order, both its `start` and the end that its first step leaves are that node.
-- If it's false, the cover is just what the plain call returns, and none of its trails may begin there.
-- Either way it keeps a cover's promises: every edge exactly once, no jump, no directed edge backward, and the fewest trails. Its `is_circuit()`, its report and its names are right in the same way.
-- `cover_numbered_from` refuses the same edges as `cover_numbered`, with the same `UnknownNode`, whatever the start.
+**A plan:**
 
-Once the nodes and the start are numbered, the search always ends, never panics and doesn't recurse. Those claims are on `solve_from` in core/outset.stet.
-
-These hold of the answer that `plan` or `plan_numbered` gives you, and the claims are on those two functions.
-
-- A plan keeps a cover's promises: every edge exactly once, no jump within a trail, no directed edge backward, and the fewest trails. Its `is_circuit()`, its report and its names are right in the same way.
 - The pen never hops to a place when a trail not yet drawn could begin at a nearer one.
 - Each of `hops` is the distance from the pen to its trail's start, as the F64 square root of the exact square.
-- A plan is refused just when a numbered end is unknown, or the home or a node with an edge is out of range.
 
-Once the nodes are numbered and placed, ordering the trails always ends, and could only panic by running out of stack. It recurses through a tree that halves the places at each level, so a million take about 16 levels. Those claims are on `nearest_first` in core/tour.stet, and the depth isn't proved.
+**Failures:**
+
+- `cover_numbered` and `cover_numbered_from` fail just when an edge has an end out of range, whatever the start. `UnknownNode` names the first such end.
+- A plan fails just when a numbered end is unknown, or the home or a node with an edge is out of range. Which failure you get is only tested.
+
+**Finishing,** once the nodes are numbered:
+
+- Finding the trails always ends and never panics, with or without a preferred start. No trail is too long for the stack.
+- Ordering a plan's trails always ends, and could only panic by running out of stack. It recurses about 16 levels deep for a million places, but that depth isn't proved, and nor is the time that it takes.
+
+The claims are on the six calls in euler.stet, in terms that core/promises.stet defines, and lemmas/ has the reasoning. Those about finishing are on `solve`, `solve_from` and `nearest_first` in core/.
 
 ### Where the proofs stop
 
-- **Types.** Generic code is only proved for the types that this project gives it. proved.stet gives `cover` nodes that are Ints, Text, a Str borrowed from the edge, and a record of floats, and edges that are Text, a pair or a record. It gives `cover_from` nodes that are Text, a borrowed Str or that record. It gives `plan` nodes that are a Position or a borrowed Str. Other types run the same code, with no proof of their own.
+- **Types.** Generic code is only proved for particular types, and proved.stet has these. Other types, including your own records, run the same code with no proof of their own.
+
+  | Call | With edges of one sample record type, its nodes are | With Text edges, its nodes are |
+  |-|-|-|
+  | `cover` | Ints, Text, or a sample record of floats | A borrowed Str |
+  | `cover_from` | Text, or that record of floats | A borrowed Str |
+  | `plan` | Positions | A borrowed Str |
+  | The three numbered calls | Ints | |
+
 - **Your functions.** For those types, the proofs cover any `ends`, `is_before` and `position` that have no effects.
-- **Your order.** It has to be a valid strict order on the ends that you give. If it isn't, it's still proved that each edge is travelled once, in a direction that it allows, and jumps are checked for as below. But there may be more trails than are needed, and `is_circuit()` and the report may be wrong. Nothing is then proved about a plan's hops. A preferred start that's said to be used is where the first trail begins under any order, but one may be passed over unless the order is valid on the ends and the start together.
+- **Your order.** It has to be a valid strict order on the ends that you give, and on a preferred start together with them. If it isn't, you may get extra trails, a wrong report or `is_circuit()`, a start that's passed over, or a plan that misses a nearer place or a position that's out of range. It's still proved that each edge is travelled once, in a direction that it allows. Trails still don't jump, and a used start is still where the first one begins, but only as far as that order can tell, and because those are [checked on every call](#whats-checked-at-run-time).
 - **Calls that return.** That a whole call ends and never panics is proved only for plain covers of edges that are pairs of Ints, ordered by `<`. Running out of memory isn't covered.
 
 ## What's checked at run time
@@ -209,4 +220,4 @@ So a trail never jumps between two nodes that your order can tell apart. But `<`
 - **The rest of a plan.** That its trails are the plain cover's, how its ties go, which way a closed trail goes round, and its `total` are compared with a slow model in tests/pen.tests. Which failure you get, and that `position` is called once for each node with an edge, have tests of their own.
 - **A plan's time.** test/plans.sh plans a million edges in six shapes, and fails if rows of dashes take over 10 s of CPU time, or another shape over 25 s. slow/plans.sh does that for all fourteen in bench/drawings.stet, and allows the two much slower ones 300 s.
 
-tests/ also compares both calls with plain models, and small graphs with a search of every order of their edges. Those graphs have numbers and text as nodes, and orders under which different values are the same node. tests/faulty.tests tries NaNs and faulty orders.
+tests/ also compares `cover` and `cover_numbered` with plain models, and small graphs with a search of every order of their edges. Those graphs have numbers and text as nodes, and orders under which different values are the same node. tests/faulty.tests tries NaNs and faulty orders.
