@@ -10,7 +10,7 @@ const nan = 0.0 / 0.0
 
 const home = Position { x: 0, y: 0 }
 
-fn expect_refused(strokes: [Stroke], is_before: fn(Point, Point) -> Bool) {
+fn expect_refused<Node: Copy + Owned>(strokes: [(Node, Node)], is_before: fn(Node, Node) -> Bool) {
   kind = each(Kind.all)
   sim.allow_panics(3)
   expect tasks.isolated(() => euler.cover(strokes, kind, stroke => stroke, is_before)) fails
@@ -40,6 +40,54 @@ test "a NaN doesn't join two strokes that have none" {
 test "an order that compares both coordinates at once doesn't join points that it can tell apart" {
   strokes: List<Stroke> = [((0.0, 9.0), (1.0, 1.0)), ((2.0, 2.0), (9.0, 0.0))]
   expect_refused(strokes, (a, b) => a.0 < b.0 and a.1 < b.1)
+}
+
+test "a NaN doesn't lead a trail across a gap" {
+  expect_refused([(1.0, 2.0), (nan, 3.0)], (a, b) => a < b)
+}
+
+// The outline of a square, in strokes of length 1.
+fn square(side: Int) -> List<Stroke> {
+  far = F64(side)
+  List.filled_by(side, at => F64(at)).flat_map(at => {
+    [
+      ((at, 0.0), (at + 1.0, 0.0)),
+      ((far, at), (far, at + 1.0)),
+      ((at, far), (at + 1.0, far)),
+      ((0.0, at), (0.0, at + 1.0)),
+    ]
+  })
+}
+
+test "an order that goes by either coordinate doesn't break up a square" {
+  expect euler.cover(square(5), :undirected, stroke => stroke, (a, b) => a < b).is_circuit()
+  expect_refused(square(5), (a, b) => a.0 < b.0 or a.1 < b.1)
+}
+
+test "that order is refused on a unit square too, however its sides are listed" {
+  var left = square(1)
+  sides = List.filled_by(4, _ => left.remove(each(0..left.size)))
+  expect euler.cover(sides, :undirected, stroke => stroke, (a, b) => a < b).is_circuit()
+  expect_refused(sides, (a, b) => a.0 < b.0 or a.1 < b.1)
+}
+
+// Each of these orders is valid on the ends that it's given, though not on all values.
+
+test "a lone edge from NaN is a loop" {
+  trails = each(Call.all).trails([(nan, 5.0)], :directed, (a, b) => a < b)
+  expect trails.size == 1 and trails[0].is_closed
+}
+
+test "a point with a NaN is the same as the only other that has its x" {
+  strokes: List<Stroke> = [((0.0, 0.0), (1.0, 1.0)), ((1.0, nan), (2.0, 0.0))]
+  trails = each(Call.all).trails(strokes, :directed, (a, b) => a < b)
+  expect trails.map(trail => (trail.start, trail.end)) == [((0.0, 0.0), (2.0, 0.0))]
+}
+
+test "a lone edge is a loop if neither end is less in both coordinates" {
+  strokes: List<Stroke> = [((0.0, 1.0), (1.0, 0.0))]
+  trails = each(Call.all).trails(strokes, each(Kind.all), (a, b) => a.0 < b.0 and a.1 < b.1)
+  expect trails.size == 1 and trails[0].is_closed
 }
 
 // Whether `is_before` is a strict weak order on these nodes, by trying every three of them.
