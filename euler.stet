@@ -5,7 +5,7 @@ pub module
 
 import ./core/graph { Graph, Link, Move, Route, edge_of, is_forward }
 import ./core/joints { is_unbroken, refuse_order }
-import ./core/numbering { Numbering, number_nodes }
+import ./core/numbering { Numbering, number_nodes, places_every_end }
 import ./core/outset { solve_from }
 import ./core/promises { input_of, is_less, is_on_sheet }
 import ./core/sheet { Point }
@@ -85,8 +85,11 @@ pub fn cover<Edge: Copy, Node: Copy>(
   // Of several values that are the same node, results have the one that the edges mention first.
   claim if is_order { promises.uses_first_names(input, is_before, result) }
 
-  // This lets `cover_from` prove that it gives the same cover when its start isn't used.
+  // An order that misplaces an end among the nodes that were found gets no answer.
   spec named = number_nodes(edges, ends, is_before)
+  claim places_every_end(input.ends, is_before, named.nodes, named.links)
+
+  // This lets `cover_from` prove that it gives the same cover when its start isn't used.
   spec plain = Graph { kind, node_count: named.nodes.size, links: named.links }
   claim identical(result, cover_graph(edges, named.nodes, plain))
 
@@ -199,6 +202,9 @@ pub fn cover_from<Edge: Copy, Node: Copy>(
   claim if is_order {
     promises.is_best_and_explained(input, is_before, result.cover)
   }
+
+  spec named = number_nodes(edges, ends, is_before)
+  claim places_every_end(input.ends, is_before, named.nodes, named.links)
 
   numbering = number_nodes(edges, ends, is_before)
   number = numbering.number_for(start, is_before)
@@ -332,6 +338,8 @@ pub fn plan<Edge: Copy, Node: Copy, Name: Owned>(
   // It keeps a cover's promises, which are explained in `cover`.
   claim if succeeds { promises.is_cover(input, is_before, result.trails) }
   claim if succeeds and is_order { promises.keeps_other_promises(input, is_before, result) }
+  spec named = number_nodes(edges, ends, is_before)
+  claim places_every_end(input.ends, is_before, named.nodes, named.links)
 
   // The pen never hops to a place when a trail not yet drawn could begin at a nearer one.
   claim if succeeds and is_order {

@@ -221,6 +221,30 @@ pub spec fn is_named_by<Node: Exact>(
   }
 }
 
+// Whether each end is the same as its own node, after the node just below and before the node just
+// above, and isn't the other way round with either.
+pub spec fn places_every_end<Node: Exact>(
+  given: [Node],
+  is_before: fn(Node, Node) -> Bool,
+  nodes: [Node],
+  links: [Link],
+) -> Bool {
+  every position, end in given { has_place(nodes, number_at(links, position), end, is_before) }
+}
+
+spec fn has_place<Node: Exact>(
+  nodes: [Node],
+  own: Int,
+  end: Node,
+  is_before: fn(Node, Node) -> Bool,
+) -> Bool {
+  0 <= own < nodes.size and every number, node in nodes {
+    if own - 1 <= number <= own + 1 {
+      is_before(end, node) == (own < number) and is_before(node, end) == (number < own)
+    }
+  }
+}
+
 // Whether a number's node, and each end that has that number, is the same as `wanted`.
 pub spec fn only_stands_for<Node: Copy>(
   given: [Node],

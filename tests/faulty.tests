@@ -2,6 +2,7 @@
 import euler { Kind, Position, Trail }
 import sim
 import tasks
+import ../core/numbering { Numbering, number_nodes }
 
 type Point = (F64, F64)
 type Stroke = (Point, Point)
@@ -137,7 +138,24 @@ fn Call.trails<Node: Copy + Owned>(
   found.trails
 }
 
-// Only a faulty order may be refused. Trails that are returned have each edge once, and no jump.
+// Whether the order compares an end with its own node or a neighbor otherwise than their numbers
+// do.
+fn misplaces_an_end<Node: Copy>(edges: [(Node, Node)], is_before: fn(Node, Node) -> Bool) -> Bool {
+  Numbering { nodes, links, .. } = number_nodes(edges, edge => edge, is_before)
+  for index, edge in edges {
+    for (end, own) in [(edge.0, links[index].from), (edge.1, links[index].to)] {
+      for number in max(own - 1, 0)..min(own + 2, nodes.size) {
+        said = (is_before(end, nodes[number]), is_before(nodes[number], end))
+        if said != (own < number, number < own) { return true }
+      }
+    }
+  }
+
+  false
+}
+
+// Only a faulty order may be refused, and one that misplaces an end has to be. Trails that are
+// returned have each edge once, and no jump.
 fn expect_no_jump<Node: Copy + Owned>(
   edges: [(Node, Node)],
   kind: Kind,
@@ -150,6 +168,7 @@ fn expect_no_jump<Node: Copy + Owned>(
     return
   }
 
+  expect not misplaces_an_end(edges, is_before)
   indexes = trails.flat_map(trail => trail.steps.map(step => step.index))
   expect indexes.sorted() == List<Size>.filled_by(edges.size, index => index)
   for trail in trails {
@@ -202,6 +221,25 @@ test "no trail jumps, whichever nodes are said to be before which" (
   kind: Kind,
 ) {
   expect_no_jump(edges, kind, (a, b) => a != b and before.has((a, b)))
+}
+
+test "a NaN never joins two different nodes" (drawn: List<(Choice, Choice)>, kind: Kind) {
+  edges = drawn.map(((from, to)) => (coordinates[from], coordinates[to]))
+  call = each(Call.all)
+  sim.allow_panics(1)
+  has_nan = edges.any(((from, to)) => from.is_nan() or to.is_nan())
+  trails = tasks.isolated(() => {
+    call.trails(edges, kind, (a, b) => a < b)
+  }) catch tasks.StopReport(_) {
+    expect has_nan
+    return
+  }
+
+  // A NaN is the same as every number, so it only has a place if there's just one node.
+  if has_nan {
+    expect trails.size == 1 and trails[0].is_closed
+    expect number_nodes(edges, edge => edge, (a, b) => a < b).nodes.size == 1
+  }
 }
 
 test "a start that's NaN isn't taken to be the lowest node" {
