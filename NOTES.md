@@ -5,7 +5,7 @@ None.
 
 ## Rules that must always hold
 1. Every edge that I give is travelled exactly once.
-2. A trail never jumps: each step starts where the one before it ended. If my order is faulty, I get a panic instead of a jump.
+2. A trail never jumps, as far as my order can tell nodes apart: each step starts where the one before it ended. If my order is faulty, I get a panic instead of such a jump.
 3. A directed edge is never travelled backward.
 4. No cover has fewer trails, and if a single circuit exists, that's what I get.
 5. If I don't get a circuit, I'm told exactly which nodes are unbalanced, and one node of each piece if there are several.
@@ -13,11 +13,14 @@ None.
 7. A plan keeps a cover's promises: every edge exactly once, no jump within a trail, no directed edge backward, and the fewest trails.
 8. The pen never hops to a place when a trail not yet drawn could begin at a nearer one.
 9. When the answer says that my preferred start was used, the first trail begins at that node.
+10. If my order misplaces an end against its own node, or against the node just below or above, I get a panic and no answer.
+11. A valid order is never refused.
 
 ## Other rules
 - A graph with no edges isn't a circuit.
 - Comparing nodes means a strict order, and not just equality.
-- A faulty order that would cause a jump is a panic. Other faults needn't be looked for.
+- An order only has to be valid on the ends that it's given. Faults that pass rules 2 and 10 needn't be looked for.
+- A misplaced end is a panic even if a plan's home or a position is out of range too.
 - Giving an edge's ends can't fail.
 - The check of linear growth may be skipped where it can't run.
 - A loop is always travelled forward, and adds two to its node's degree.

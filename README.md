@@ -32,7 +32,7 @@ demo/main.stet plans a pen plotter's strokes on an undirected graph. Run it with
 
 `kind` is `:directed` or `:undirected`, and `ends(edge)` returns an edge's first and second ends.
 
-`is_before(a, b)` is a strict order, as for a sort, and two nodes are the same if neither is before the other. Passing `<=` or `==` is a panic, and so is any fault in the order that would make a trail jump. Other faults aren't noticed, and can give extra trails or a wrong report. So keep NaN out of float coordinates, and round nearby points to a grid in `ends` instead of comparing with a tolerance.
+`is_before(a, b)` is a strict order, as for a sort, and two nodes are the same if neither is before the other. It's a panic if the order misplaces an end among the nodes, as `<=`, `==` or a NaN can, or would make a trail jump. But [not every fault is noticed](#whats-checked-at-run-time). So keep NaN out of float coordinates, and round nearby points to a grid in `ends` instead of comparing with a tolerance.
 
 Both calls return a `Cover`:
 
@@ -197,27 +197,36 @@ The claims are on the six calls in euler.stet, in terms that core/promises.stet 
   | The three numbered calls | Ints | |
 
 - **Your functions.** For those types, the proofs cover any `ends`, `is_before` and `position` that have no effects.
-- **Your order.** It has to be a valid strict order on the ends that you give, and on a preferred start together with them. If it isn't, you may get extra trails, a wrong report or `is_circuit()`, a start that's passed over, or a plan that misses a nearer place or a position that's out of range. It's still proved that each edge is travelled once, in a direction that it allows. Trails still don't jump, and a used start is still where the first one begins, but only as far as that order can tell, and because those are [checked on every call](#whats-checked-at-run-time).
+- **Your order.** It has to be a valid strict order on the ends that you give, and on a preferred start together with them. If it isn't, you may get extra trails, a wrong report or `is_circuit()`, a start that's passed over, or a plan that misses a nearer place or a position that's out of range. It's still proved that each edge is travelled once, in a direction that it allows. No end is misplaced, trails still don't jump, and a used start is still where the first one begins, but only as far as that order can tell, and because those are [checked on every call](#whats-checked-at-run-time).
 - **Calls that return.** That a whole call ends and never panics is proved only for plain covers of edges that are pairs of Ints, ordered by `<`. Running out of memory isn't covered.
 
 ## What's checked at run time
 
-On every call, `cover`, `cover_from` and `plan` check your order in two ways, and panic if it fails either. A valid order passes both.
+On every call, `cover`, `cover_from` and `plan` check your order in three ways, and panic if it fails any. A valid order passes them all.
 
 - It mustn't put any edge's first end before itself, as `<=` and `==` do.
+- Take the different nodes that were found, from lowest to highest. Each end of each edge has to be the same as its own node, after the node just below and before the node just above, and not also the other way round with either.
 - By your order, each step has to start where the one before it ended, and a trail's `start`, `end` and `is_closed` have to be right.
 
-So a trail never jumps between two nodes that your order can tell apart. But `<` can't tell a NaN from any number, so an end that's NaN may still be joined to any node.
+So a trail never jumps, as far as your order can tell nodes apart. `<` on floats is refused for the edges 1-2 and NaN-3, and `a.0 < b.0 or a.1 < b.1` for the outline of a square.
+
+**Faults that pass these checks aren't looked for,** and can give extra trails or a wrong report. An order can't always show its own fault. Each of these is valid on the ends that it's given, so its answer stands:
+
+| Order | Directed edges | Answer |
+|-|-|-|
+| `<` on floats | NaN-5 | One closed trail |
+| `<` on points of floats | (0, 0)-(1, 1) and (1, NaN)-(2, 0) | One trail from (0, 0) to (2, 0) |
+| `a.0 < b.0 and a.1 < b.1` | (0, 1)-(1, 0) | One closed trail |
 
 `cover_from` also checks, on every call, that your start is the same as every mention of its node, and doesn't use it otherwise. A start that's NaN is only noticed if it matches several nodes.
 
 ## What's only tested
 
 - **Linear time.** bench/shapes.stet has ten shapes that would take quadratic time if work were repeated, or overflow a recursion. test/growth.sh fails if `cover_numbered` runs over 10% more instructions for each edge at 128,000 edges than at 2,000. test/growth_from.sh does the same for `cover_numbered_from`. They need valgrind, and are skipped without it. test/large.stet checks covers of a million edges, with and without a preferred start, and fails if one takes over 21 s of CPU time, or a ring over 10 s.
-- **Calls of your functions.** `ends` is called once for each edge, and `is_before` about as often as one sort needs (tests/calls.tests).
+- **Calls of your functions.** `ends` is called once for each edge, and `is_before` about as often as one sort needs, plus up to six times for each end to check its place (tests/calls.tests).
 - **Ties.** That covers the order of the trails, and that a loop is travelled forward.
 - **The rest of a preferred start.** When it's used, that the trails are the plain cover's, which one comes first, where a closed one begins, and the order of the others are compared with a slow model in tests/preferred.tests. Small graphs there also show that a start is only passed over when it would take an extra trail.
 - **The rest of a plan.** That its trails are the plain cover's, how its ties go, which way a closed trail goes round, and its `total` are compared with a slow model in tests/pen.tests. Which failure you get, and that `position` is called once for each node with an edge, have tests of their own.
 - **A plan's time.** test/plans.sh plans a million edges in six shapes, and fails if rows of dashes take over 10 s of CPU time, or another shape over 25 s. slow/plans.sh does that for all fourteen in bench/drawings.stet, and allows the two much slower ones 300 s.
 
-tests/ also compares `cover` and `cover_numbered` with plain models, and small graphs with a search of every order of their edges. Those graphs have numbers and text as nodes, and orders under which different values are the same node. tests/faulty.tests tries NaNs and faulty orders.
+tests/ also compares `cover` and `cover_numbered` with plain models, and small graphs with a search of every order of their edges. Those graphs have numbers and text as nodes, and orders under which different values are the same node. tests/faulty.tests tries NaNs and faulty orders, and compares what's refused with a plain model of a misplaced end.

@@ -5,7 +5,7 @@ pub module
 
 import ./core/graph { Graph, Link, Move, Route, edge_of, is_forward }
 import ./core/joints { is_unbroken, refuse_order }
-import ./core/numbering { Numbering, number_nodes, places_every_end }
+import ./core/numbering { Numbering, checked_numbering, number_nodes, places_every_end }
 import ./core/outset { solve_from }
 import ./core/promises { input_of, is_less, is_on_sheet }
 import ./core/sheet { Point }
@@ -48,8 +48,8 @@ pub fn Cover.is_circuit(self) -> Bool { @trails.size == 1 and @trails[0].is_clos
 
 // Covers edges whose nodes are of any type. `ends` gives an edge's two ends, and is called once for
 // each edge. `is_before` is a strict order, as for a sort, and two nodes are the same if neither is
-// before the other. Passing <= or == is a panic, and so is any fault in the order that would make a
-// trail jump, as a NaN can. This sorts the ends, and the rest of its work is linear.
+// before the other. It's a panic if the order misplaces an end against its own node or a neighbor,
+// as <=, == or a NaN can, or would make a trail jump. This sorts the ends, and the rest is linear.
 pub fn cover<Edge: Copy, Node: Copy>(
   edges: [Edge],
   kind: Kind,
@@ -93,7 +93,7 @@ pub fn cover<Edge: Copy, Node: Copy>(
   spec plain = Graph { kind, node_count: named.nodes.size, links: named.links }
   claim identical(result, cover_graph(edges, named.nodes, plain))
 
-  Numbering { nodes, links, mentions } = number_nodes(edges, ends, is_before)
+  Numbering { nodes, links, mentions } = checked_numbering(edges, ends, is_before)
   numbered = Graph { kind, node_count: nodes.size, links }
   found = cover_graph(edges, nodes, numbered)
   proof answer.keeps_each_edge(input, nodes, numbered, solve(numbered), found)
@@ -206,12 +206,16 @@ pub fn cover_from<Edge: Copy, Node: Copy>(
   spec named = number_nodes(edges, ends, is_before)
   claim places_every_end(input.ends, is_before, named.nodes, named.links)
 
-  numbering = number_nodes(edges, ends, is_before)
+  numbering = checked_numbering(edges, ends, is_before)
   number = numbering.number_for(start, is_before)
   Numbering { nodes, links, mentions } = take numbering
   numbered = Graph { kind, node_count: nodes.size, links }
   outset = solve_from(numbered, number)
   found = cover_of(edges, nodes, outset.solution)
+  prove if cover(edges, kind, ends, is_before) returns plain {
+    outset.is_start_used or identical(found, plain)
+  }
+
   proof answer.keeps_each_edge(input, nodes, numbered, outset.solution, found)
   proof starts.is_begun_at(input, is_before, start, nodes, numbered, number, outset, found)
   proof if is_order {
@@ -348,7 +352,7 @@ pub fn plan<Edge: Copy, Node: Copy, Name: Owned>(
 
   claim if succeeds and is_order { promises.measures_hops(position, home, result) }
 
-  Numbering { nodes, links, mentions } = number_nodes(edges, ends, is_before)
+  Numbering { nodes, links, mentions } = checked_numbering(edges, ends, is_before)
   numbered = Graph { kind, node_count: nodes.size, links }
   proof if is_order { hops.fits_alike(input, is_before, position, nodes, numbered) }
   pen = point_at(home) else fail OutOfRange<Name>.home

@@ -1,6 +1,6 @@
 // Gives numbers to nodes that can only be compared.
 import ./graph { Link }
-import ./joints { is_same }
+import ./joints { is_same, refuse_order }
 import ./promises { all_ends }
 
 // `nodes` has each different node once, in order, and a node's number is its index there.
@@ -9,6 +9,30 @@ pub data Numbering<Node> { nodes: List<Node>, links: List<Link>, mentions: List<
 
 // One end of an edge. The ends of edge e have the positions 2 * e and 2 * e + 1.
 type End<Node> { node: Node, position: Size }
+
+// Numbers the nodes, and panics if the order misplaces an end among them.
+pub fn checked_numbering<Edge, Node: Copy>(
+  edges: [Edge],
+  ends: fn(Edge) -> (Node, Node),
+  is_before: fn(Node, Node) -> Bool,
+) -> Numbering<Node> {
+  spec given = all_ends(edges, ends)
+  spec is_order = is_strict_weak_order(given, is_before)
+  claim identical(result, number_nodes(edges, ends, is_before))
+  claim places_every_end(given, is_before, result.nodes, result.links)
+
+  numbering = number_nodes(edges, ends, is_before)
+  prove if is_order {
+    places_every_end(given, is_before, numbering.nodes, numbering.links)
+  }
+
+  is_sound = numbering.has_ends_in_place(is_before)
+
+  // A valid order is never refused.
+  prove if is_order { is_sound }
+  if not is_sound { refuse_order() }
+  numbering
+}
 
 // Sorts the edges' ends, and gives one number to each run that `is_before` can't tell apart.
 pub fn number_nodes<Edge, Node: Copy>(
@@ -136,6 +160,43 @@ pub fn number_nodes<Edge, Node: Copy>(
   }
 
   Numbering { nodes, links, mentions }
+}
+
+// A sort takes its order on trust, so a faulty one can merge two nodes or split one. Noticing every
+// fault would take quadratic time, so this just compares each end with the three nodes around it.
+fn Numbering.has_ends_in_place<Node: Copy>(self, is_before: fn(Node, Node) -> Bool) -> Bool {
+  claim if @mentions.size == 2 * @links.size {
+    result == places_every_end(@mentions, is_before, @nodes, @links)
+  }
+
+  for index, link in @links {
+    invariant every position in 0..2 * index {
+      position < @mentions.size
+        and has_place(@nodes, number_at(@links, position), @mentions[position], is_before)
+    }
+
+    if not is_in_place(@nodes, link.from, @mentions[2 * index], is_before) { return false }
+    if not is_in_place(@nodes, link.to, @mentions[2 * index + 1], is_before) { return false }
+  }
+
+  true
+}
+
+fn is_in_place<Node: Copy>(
+  nodes: [Node],
+  own: Size,
+  end: Node,
+  is_before: fn(Node, Node) -> Bool,
+) -> Bool {
+  claim result == has_place(nodes, own, end, is_before)
+
+  is_same(end, nodes[own], is_before)
+    and (own == 0 or is_only_before(nodes[own - 1], end, is_before))
+    and (own + 1 == nodes.size or is_only_before(end, nodes[own + 1], is_before))
+}
+
+fn is_only_before<Node>(a: Node, b: Node, is_before: fn(Node, Node) -> Bool) -> Bool {
+  is_before(a, b) and not is_before(b, a)
 }
 
 // The number of the one node that's the same as `wanted`. It's none if a faulty order matches

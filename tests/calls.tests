@@ -94,7 +94,7 @@ test "a refused edge isn't asked about again" {
 }
 
 // A merge sort of 2^13 ends needs up to 13 comparisons for each. This allows a few more for its
-// short runs and for the numbering, but not a second sort.
+// short runs and for the numbering, and six to check each end's place, but not a second sort.
 test "cover compares nodes about as often as one sort of the ends" (seed: u64, kind: Kind) {
   var rng = random.new(seed), comparisons = 0
   edges = List<(Int, Int)>.filled_by(1 << 12, _ => (rng.below(1 << 13), rng.below(1 << 13)))
@@ -108,5 +108,5 @@ test "cover compares nodes about as often as one sort of the ends" (seed: u64, k
     },
   )
 
-  expect comparisons <= 20 * (1 << 13)
+  expect comparisons <= 24 * (1 << 13)
 }
