@@ -29,6 +29,14 @@ pub type Drawing =
   // The same from a new place each time.
   | circle_to_anywhere
   | slant_to_anywhere
+  // Lines leave a slanted line at right angles, on alternate sides.
+  | feather
+  | long_feather
+  | shallow_feather
+  // Lines from a diagonal end at two far points in turn, one on each side.
+  | seesaw
+  // Lines from a circle end near its center, some of them very near.
+  | iris
   // One closed trail, with an entrance for each edge.
   | ring
 
@@ -54,6 +62,11 @@ pub fn Drawing.lines(self, size: Size) -> List<Line> {
     :hatching => ((at, at), (at + 10 * size, at - 10 * size))
     :circle_to_anywhere => (on_circle(at, size), around((0, 0), limit / 2, edit rng))
     :slant_to_anywhere => ((at, at), around((0, 0), size, edit rng))
+    :feather => barb((at, at), (-1_000_000, 1_000_000), at)
+    :long_feather => barb((at, at), (-10_000_000, 10_000_000), at)
+    :shallow_feather => barb((3 * at, at), (-1_000_000, 3_000_000), at)
+    :seesaw => ((at, at), barb((500_000, 500_000), (-300_500_000, 300_500_000), at).1)
+    :iris => (on_circle(at, size), near((0, 0), 20.0, edit rng))
     :ring => (on_circle(at, size), on_circle((at + 1) % size, size))
   })
 }
@@ -62,13 +75,25 @@ fn around(center: Point, reach: Int, edit rng: Rng) -> Point {
   (center.0 - reach + rng.below(2 * reach + 1), center.1 - reach + rng.below(2 * reach + 1))
 }
 
-fn on_circle(at: Int, count: Int) -> Point {
-  angle = tau * F64(at) / F64(count)
-  (scaled(angle.cos()), scaled(angle.sin()))
+// A point in any direction from the center, whose distance has any number of bits up to `bits`.
+fn near(center: Point, bits: F64, edit rng: Rng) -> Point {
+  toward(center, 2.0.pow(bits * rng.float()), tau * rng.float())
 }
 
-fn scaled(fraction: F64) -> Int {
-  (fraction * F64(limit)).round().to_int() else panic("a sine is finite")
+fn on_circle(at: Int, count: Int) -> Point {
+  toward((0, 0), F64(limit), tau * F64(at) / F64(count))
+}
+
+fn toward(from: Point, distance: F64, angle: F64) -> Point {
+  (from.0 + rounded(distance * angle.cos()), from.1 + rounded(distance * angle.sin()))
+}
+
+fn rounded(value: F64) -> Int { value.round().to_int() else panic("a sine is finite") }
+
+// A line that goes this far from its start if `turn` is even, and the opposite way if it's odd.
+fn barb(start: Point, reach: Point, turn: Int) -> Line {
+  sign = if turn % 2 == 0 { 1 } else { -1 }
+  (start, (start.0 + sign * reach.0, start.1 + sign * reach.1))
 }
 
 fn dash_at(start: Point) -> Line { (start, (start.0 + 1, start.1)) }

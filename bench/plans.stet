@@ -20,11 +20,10 @@ const home: Point = (0, 0)
 
 // Each is a small part of what quadratic work would need.
 table cpu_limit(drawing: Drawing) -> Duration {
-  // The owner set this limit.
-  :rows                                     => 10s
-  // README.md names these as much slower.
-  :circle_to_anywhere or :slant_to_anywhere => 300s
-  else                                      => 25s
+  // The owner set these limits, and 25 s for the iris.
+  :rows or :seesaw => 10s
+  :feather or :long_feather or :shallow_feather => 10s
+  else             => 25s
 }
 
 fn at(point: Point) -> Position { Position { x: point.0, y: point.1 } }
@@ -79,13 +78,54 @@ fn goes_to_and_fro(found: Plan<Line, Point>) -> Bool {
   found.trails.size == 1_000_000 and found.total == 1_001_997.0
 }
 
+// Whether the pen draws a feather's lines in turn, and each hop but the first has this square.
+fn goes_up_the_feather(found: Plan<Line, Point>, squared: Int) -> Bool {
+  for turn, trail in found.trails {
+    hop = if turn == 0 { 0.0 } else { F64(squared).sqrt() }
+    if trail.steps[0].index != turn or found.hops[turn] != hop { return false }
+  }
+
+  found.trails.size == 1_000_000
+}
+
+// Whether the pen draws the first line, and then works outward from the middle one.
+fn goes_outward(found: Plan<Line, Point>) -> Bool {
+  for turn, trail in found.trails {
+    index = if turn == 0 {
+      0
+    } else if turn % 2 == 1 {
+      500_000 + turn / 2
+    } else {
+      500_000 - turn / 2
+    }
+
+    if trail.steps[0].index != index { return false }
+  }
+
+  found.trails.size == 1_000_000
+}
+
+// Whether a plan is the one that the owner worked out, if there is one.
+fn is_as_expected(drawing: Drawing, kind: Kind, found: Plan<Line, Point>) -> Bool {
+  match (drawing, kind) {
+    (:rows, :undirected) => goes_to_and_fro(found)
+    (:feather, :directed) => goes_up_the_feather(found, 2 * 1_000_000.pow(2) + 2)
+    (:long_feather, :directed) => goes_up_the_feather(found, 2 * 10_000_000.pow(2) + 2)
+    (:shallow_feather, :directed) => goes_up_the_feather(found, 10 * 1_000_000.pow(2) + 10)
+    (:seesaw, :directed) => goes_outward(found)
+    else => true
+  }
+}
+
 fn run(drawing: Drawing, lines: [Line], kind: Kind) {
   ms = tasks.isolated(limits: tasks.Limits { cpu: :total(cpu_limit(drawing)) }, () => {
     start = Clock.monotonic()
     found = euler.plan(lines, kind, line => line, (a, b) => a < b, at, at(home))
     elapsed = Clock.monotonic() - start
-    is_wrong_rows = drawing is :rows and kind is :undirected and not goes_to_and_fro(found)
-    if is_wrong_rows or not is_right(lines, kind, found) { fail Problem.wrong_plan(drawing) }
+    if not is_right(lines, kind, found) or not is_as_expected(drawing, kind, found) {
+      fail Problem.wrong_plan(drawing)
+    }
+
     elapsed.ms()
   }) catch tasks.StopReport(report) {
     fail Problem.stopped(drawing, report)

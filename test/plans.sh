@@ -5,4 +5,5 @@ set -eu
 folder=$(mktemp -d)
 trap 'rm -rf "$folder"' EXIT
 stet build bench/plans.stet -o "$folder/plans"
-"$folder/plans" rows scattered_boxes clusters slanted_line burst funnel
+"$folder/plans" rows scattered_boxes clusters slanted_line burst funnel \
+  feather long_feather shallow_feather seesaw
