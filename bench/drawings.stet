@@ -37,12 +37,17 @@ pub type Drawing =
   | seesaw
   // Lines from a circle end near its center, some of them very near.
   | iris
+  // The seed chooses the line or circle that these start along, and where they end.
+  | any_slant
+  | any_circle
   // One closed trail, with an entrance for each edge.
   | ring
 
 // Makes a drawing of about this many lines.
-pub fn Drawing.lines(self, size: Size) -> List<Line> {
-  var rng = random.new(1)
+pub fn Drawing.lines(self, size: Size, seed: u64 = 1) -> List<Line> {
+  var rng = random.new(seed)
+  if self is :any_slant { return from_a_slant(size, Ends.all[Int(seed % 5)], edit rng) }
+  if self is :any_circle { return from_a_circle(size, edit rng) }
   side = size.isqrt()
   if self is :scattered_boxes {
     return List.filled_by(size / 4, _ => around((0, 0), limit - 9, edit rng)).flat_map(box_at)
@@ -51,7 +56,7 @@ pub fn Drawing.lines(self, size: Size) -> List<Line> {
   centers = List.filled_by(100, _ => around((0, 0), limit - 9_000, edit rng))
   List<Line>.filled_by(size, at => match self {
     :rows => dash_at((2 * (at % side), 3 * (at / side)))
-    :scattered_dashes | :scattered_boxes => dash_at(around((0, 0), limit - 9, edit rng))
+    :scattered_dashes => dash_at(around((0, 0), limit - 9, edit rng))
     :clusters => dash_at(around(centers[at % centers.size], 300, edit rng))
     :upright_line => ((0, rng.below(limit)), (0, rng.below(limit)))
     :slanted_line => ((3 * at, 3 * at), (3 * at + 1, 3 * at + 1))
@@ -68,6 +73,40 @@ pub fn Drawing.lines(self, size: Size) -> List<Line> {
     :seesaw => ((at, at), barb((500_000, 500_000), (-300_500_000, 300_500_000), at).1)
     :iris => (on_circle(at, size), near((0, 0), 20.0, edit rng))
     :ring => (on_circle(at, size), on_circle((at + 1) % size, size))
+    :scattered_boxes | :any_slant | :any_circle => panic("these were made above")
+  })
+}
+
+// Where lines from a slanted line end. All but the last go off at right angles, to either side.
+type Ends = beside_the_start | at_a_few_spots | beside_any_start | at_any_distance | anywhere
+
+// The starts are rounded, so they aren't quite in line, and that decides which is nearest.
+fn from_a_slant(size: Size, ends: Ends, edit rng: Rng) -> List<Line> {
+  middle = around((0, 0), limit / 10, edit rng)
+  (angle, gap) = (tau * rng.float(), 2.0.pow(8.0 * rng.float() - 2.0))
+  reach = F64(limit) / 2.0.pow(1.0 + 8.0 * rng.float())
+  starts = List.filled_by(size, at => toward(middle, gap * F64(at - size / 2), angle))
+  List<Line>.filled_by(size, at => {
+    across = angle + tau * if at % 2 == 0 { 0.25 } else { 0.75 }
+    end = match ends {
+      :beside_the_start => toward(starts[at], reach, across)
+      :at_a_few_spots => toward(starts[size * rng.below(3) / 3], reach, across)
+      :beside_any_start => toward(starts[rng.below(size)], reach, across)
+      :at_any_distance => toward(middle, reach.pow(rng.float()), across)
+      :anywhere => around((0, 0), limit, edit rng)
+    }
+
+    (starts[at], end)
+  })
+}
+
+// Lines from an arc of any length to near its center.
+fn from_a_circle(size: Size, edit rng: Rng) -> List<Line> {
+  center = around((0, 0), limit / 2, edit rng)
+  (radius, bits) = (F64(limit) / 2.0.pow(1.0 + 10.0 * rng.float()), 18.0 * rng.float())
+  (first, sweep) = (tau * rng.float(), tau * rng.float())
+  List<Line>.filled_by(size, _ => {
+    (toward(center, radius, first + sweep * rng.float()), near(center, bits, edit rng))
   })
 }
 

@@ -1,5 +1,5 @@
-// Plans drawings of a million lines within a limit on CPU time, checks each plan, and prints the
-// times. The arguments name the drawings, and with none it plans them all.
+// Plans large drawings within a limit on CPU time, checks each plan, and prints the times. The
+// arguments name the drawings, and with none it plans them all.
 import euler { Kind, Plan, Position, Trail }
 import tasks
 import ./drawings { Drawing, Line, Point }
@@ -21,9 +21,12 @@ const home: Point = (0, 0)
 // Each is a small part of what quadratic work would need.
 table cpu_limit(drawing: Drawing) -> Duration {
   // The owner set these limits, and 25 s for the iris.
-  :rows or :seesaw => 10s
-  :feather or :long_feather or :shallow_feather => 10s
-  else             => 25s
+  :rows or :seesaw          => 10s
+  :feather or :long_feather => 10s
+  :shallow_feather          => 10s
+  // These are a fifth of the size.
+  :any_slant or :any_circle => 5s
+  else                      => 25s
 }
 
 fn at(point: Point) -> Position { Position { x: point.0, y: point.1 } }
@@ -138,6 +141,11 @@ fn main() {
   named = Env.args().map(arg => Drawing.from_name(arg.utf8_lossy()) else fail Problem.usage)
   for drawing in Drawing.all {
     if not named.is_empty() and not named.has(drawing) { continue }
+    if drawing is :any_slant | :any_circle {
+      for seed in 0..10 { run(drawing, drawing.lines(200_000, u64(seed)), :directed) }
+      continue
+    }
+
     lines = drawing.lines(1_000_000)
     for kind in Kind.all { run(drawing, lines, kind) }
   }

@@ -1,6 +1,6 @@
 import euler { Kind, OutOfRange, Plan, Position, UnknownNode }
 import random
-import ../bench/drawings { Drawing }
+import ../bench/drawings { Drawing, Line }
 import ./model { Pair }
 import ./pen
 
@@ -113,9 +113,16 @@ test "a plan of many open and closed trails is the model's" (seed: u64, reach: R
 
 // In several of these the pen keeps coming back, so a search leans on what earlier ones found.
 test "a plan of each kind of drawing is the model's" {
-  lines = each(Drawing.all).lines(300)
+  expect_drawn_as_model(each(Drawing.all).lines(300), each(Kind.all))
+}
+
+test "a plan of lines from any slant or circle is the model's" (seed: u64, size: u8, kind: Kind) {
+  expect_drawn_as_model(each(Drawing.any_slant, Drawing.any_circle).lines(size, seed), kind)
+}
+
+fn expect_drawn_as_model(lines: [Line], kind: Kind) {
   points = Set.of(lines.flat_map(line => [line.0, line.1])).keys()
   numbers = Map.of_pairs(List.filled_by(points.size, number => (points[number], number)))
   edges = lines.map(line => (numbers[line.0], numbers[line.1]))
-  expect_same_as_model(edges, each(Kind.all), points.map(((x, y)) => at(x, y)), origin)
+  expect_same_as_model(edges, kind, points.map(((x, y)) => at(x, y)), origin)
 }
