@@ -1,5 +1,7 @@
 // The places where routes may begin, in a k-d tree that finds the nearest one to the pen.
 import sorted
+import ./band { Band, is_within }
+import ./fitting { Fit }
 import ./sheet { Area, Point, is_inside, separation, squared_distance }
 
 // The plain cover reaches this point after `offset` moves of the route with this index.
@@ -11,12 +13,10 @@ pub data Hop { squared_length: Int, route: Size, offset: Size }
 Hop is Ordered
 
 // A drawn route's entrances stay until a search comes across them. Bounds are none once it's empty.
-pub type Tree { bounds: Bounds?, clearing: Clearing, content: Content }
+pub type Tree { bounds: Bounds?, clearing: Clearing, strip: Strip?, content: Content }
   claim is_bounded(items_in(@content), @bounds)
-  claim every entrance in items_in(@content) {
-    separation(@clearing.center, entrance.point) >= @clearing.squared_radius
-  }
-  claim @clearing.squared_radius >= 0
+  claim is_clear(items_in(@content), @clearing)
+  claim if @strip is some(strip) { is_along(items_in(@content), strip) }
 
 type Content = leaf(List<Entrance>) | fork(Tree, Tree)
 
@@ -29,12 +29,23 @@ data Bounds { area: Area, earliest: (Size, Size) }
 // same place would look again at all that's nearly the nearest.
 data Clearing { center: Point, squared_radius: Int }
 
+// More that's known of entrances that lie along a slanted line, where an area is mostly empty.
+data Strip {
+  band: Band,
+  // This takes the place of the tree's own clearing while the pen is below the band, so that a pen
+  // that goes from side to side has one on each.
+  below: Clearing,
+}
+
 const no_clearing = Clearing { center: Point { x: 0, y: 0 }, squared_radius: 0 }
 
 const leaf_size = 16
 
+const sample_size = 16
+
 // Reorders the entrances as it goes. It halves them at each level, so the recursion is shallow.
-pub fn Tree.of(edit entrances: [Entrance]) -> Tree {
+// `outer` is the fit of the tree that this one is half of.
+pub fn Tree.of(edit entrances: [Entrance], outer: Fit = Fit {}) -> Tree {
   decreases entrances.size
   claim terminates
   claim never panics except ["deep recursion"]
@@ -43,8 +54,10 @@ pub fn Tree.of(edit entrances: [Entrance]) -> Tree {
   }
 
   bounds = bounds_of(entrances)
+  fit = outer.refined(sample_of(entrances))
+  strip = strip_of(entrances, fit)
   if entrances.size <= leaf_size or bounds is not some(all) {
-    return Tree { bounds, clearing: no_clearing, content: :leaf(entrances.list()) }
+    return Tree { bounds, clearing: no_clearing, strip, content: :leaf(entrances.list()) }
   }
 
   half = entrances.size / 2
@@ -54,15 +67,16 @@ pub fn Tree.of(edit entrances: [Entrance]) -> Tree {
     if is_wide { a.point.x < b.point.x } else { a.point.y < b.point.y }
   })
 
-  low = Tree.of(edit entrances[..half])
-  high = Tree.of(edit entrances[half..])
+  low = Tree.of(edit entrances[..half], fit)
+  high = Tree.of(edit entrances[half..], fit)
   content = Content.fork(low, high)
   prove every entrance in items_in(content) { given.has(entrance) }
-  Tree { bounds, clearing: no_clearing, content }
+  Tree { bounds, clearing: no_clearing, strip, content }
 }
 
-// Lowers `best` to the least hop from the pen to an entrance of a route that isn't drawn.
-pub fn Tree.search(edit self, pen: Point, is_drawn: [Bool], edit best: Hop?) {
+// Lowers `best` to the least hop from the pen to an entrance of a route that isn't drawn. No hop to
+// an entrance that's left in the tree is less than the result.
+pub fn Tree.search(edit self, pen: Point, is_drawn: [Bool], edit best: Hop?) -> Hop? {
   proved require every entrance in @items() { entrance.route < is_drawn.size }
   claim terminates
   claim never panics except ["deep recursion"]
@@ -81,47 +95,104 @@ pub fn Tree.search(edit self, pen: Point, is_drawn: [Bool], edit best: Hop?) {
     is_drawn[entrance.route] or is_floor(best, entrance, pen)
   }
 
-  if not is_better(@least_possible(pen), best) { return }
+  claim every entrance in @items() { is_floor(result, entrance, pen) }
+
   var least: Hop? = none
   match edit @content {
     :leaf(entrances) => {
+      size = entrances.size
       entrances.retain(entrance => not is_drawn[entrance.route])
       least = least_hop(entrances, pen)
       best = lesser(best, least)
-      @bounds = bounds_of(entrances)
+      if entrances.size < size {
+        @bounds = bounds_of(entrances)
+        if edit @strip is some(strip) { strip.shrink_to(entrances) }
+      }
     }
     :fork(low, high) => {
-      if is_better(high.least_possible(pen), low.least_possible(pen)) {
-        high.search(pen, is_drawn, edit best)
-        low.search(pen, is_drawn, edit best)
+      var to_low = low.least_possible(pen, best), to_high = high.least_possible(pen, best)
+      if is_better(to_high, to_low) {
+        if is_better(to_high, best) { to_high = high.search(pen, is_drawn, edit best) }
+        if is_better(to_low, best) { to_low = low.search(pen, is_drawn, edit best) }
       } else {
-        low.search(pen, is_drawn, edit best)
-        high.search(pen, is_drawn, edit best)
+        if is_better(to_low, best) { to_low = low.search(pen, is_drawn, edit best) }
+        if is_better(to_high, best) { to_high = high.search(pen, is_drawn, edit best) }
       }
 
-      least = lesser(low.least_possible(pen), high.least_possible(pen))
+      least = lesser(to_low, to_high)
       @bounds = joined(low.bounds, high.bounds)
+      if edit @strip is some(strip) and low.strip is some(one) and high.strip is some(other) {
+        strip.shrink_to_halves(one, other)
+      }
     }
   }
 
-  if least is some(hop) {
-    @clearing = Clearing { center: pen, squared_radius: hop.squared_length }
+  hop = try least
+  clearing = Clearing { center: pen, squared_radius: hop.squared_length }
+  if edit @strip is some(strip) and strip.band.is_above(pen) {
+    strip.below = clearing
+  } else {
+    @clearing = clearing
   }
+
+  least
 }
 
-// No hop into the tree is less than this.
-fn Tree.least_possible(self, pen: Point) -> Hop? {
+// No hop into the tree is less than this. It stops raising the limit once `best` can't be beaten.
+fn Tree.least_possible(self, pen: Point, best: Hop?) -> Hop? {
   claim never panics
   claim every entrance in @items() { is_floor(result, entrance, pen) }
   claim if result is some(hop) { hop.squared_length >= 0 }
 
-  bounds = try @bounds
-  by_area = squared_distance(pen, bounds.area.nearest_to(pen))
+  Bounds { area, earliest: (route, offset) } = try @bounds
+  clearing = if @strip is some(strip) and strip.band.is_above(pen) {
+    strip.below
+  } else {
+    @clearing
+  }
+
+  by_area = squared_distance(pen, area.nearest_to(pen))
 
   // Every entrance was outside the clearing, and the pen's move can only have gained so much.
-  by_clearing = @clearing.squared_radius + bounds.area.least_change(@clearing.center, pen)
-  (route, offset) = bounds.earliest
-  Hop { squared_length: max(by_area, by_clearing), route, offset }
+  by_clearing = clearing.squared_radius + area.least_change(clearing.center, pen)
+  rough = Hop { squared_length: max(by_area, by_clearing), route, offset }
+
+  // A strip takes longer to ask, and has little to add to a clearing that's around the pen.
+  if @strip is some(strip) and clearing.center != pen and is_better(rough, best) {
+    by_strip = strip.least_squared_length(area, clearing, pen)
+    if by_strip > rough.squared_length { return Hop { ..rough, squared_length: Int(by_strip) } }
+  }
+
+  rough
+}
+
+// No entrance is nearer to the pen than the square root of this.
+fn Strip.least_squared_length(self, area: Area, clearing: Clearing, pen: Point) -> i128 {
+  // The foot of the band serves as a clearing with no radius.
+  by_band = @band.least_change(area, @band.foot(area, pen), pen)
+  max(by_band, @band.least_change(area, clearing.center, pen) + clearing.squared_radius)
+}
+
+fn Strip.shrink_to(edit self, entrances: [Entrance]) { @band = band_of(entrances, @band.normal) }
+
+// If the halves run different ways, the old band still has them both.
+fn Strip.shrink_to_halves(edit self, one: Strip, other: Strip) {
+  if one.band.joined(other.band) is some(band) and band.normal == @band.normal { @band = band }
+}
+
+fn sample_of(entrances: [Entrance]) -> List<Point> {
+  count = min(entrances.size, sample_size)
+  List.filled_by(count, at => entrances[at * entrances.size / count].point)
+}
+
+fn strip_of(entrances: [Entrance], fit: Fit) -> Strip? {
+  Strip { band: band_of(entrances, try fit.normal), below: no_clearing }
+}
+
+fn band_of(entrances: [Entrance], normal: Point) -> Band {
+  var band = Band.empty(normal)
+  for entrance in entrances { band.add(entrance.point) }
+  band
 }
 
 fn least_hop(entrances: [Entrance], pen: Point) -> Hop? {
@@ -181,6 +252,17 @@ spec fn is_bounded(entrances: [Entrance], bounds: Bounds?) -> Bool {
   entrances.size > 0 and every each in entrances {
     is_inside(each.point, all.area) and all.earliest <= (each.route, each.offset)
   }
+}
+
+spec fn is_clear(entrances: [Entrance], clearing: Clearing) -> Bool {
+  clearing.squared_radius >= 0 and every each in entrances {
+    separation(clearing.center, each.point) >= clearing.squared_radius
+  }
+}
+
+spec fn is_along(entrances: [Entrance], strip: Strip) -> Bool {
+  (every each in entrances { is_within(each.point, strip.band) })
+    and is_clear(entrances, strip.below)
 }
 
 pub spec fn is_hop_to(hop: Hop, entrance: Entrance, pen: Point) -> Bool {

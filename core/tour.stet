@@ -49,7 +49,7 @@ pub fn nearest_first(graph: Graph, points: [Point?], home: Point) -> Tour {
     invariant is_greedy_so_far(graph, points, home, plain, is_drawn, routes)
 
     var best: Hop? = none
-    tree.search(pen, is_drawn, edit best)
+    _ = tree.search(pen, is_drawn, edit best)
     proof least_hop_is_nearest(graph, plain, points, listed, is_drawn, pen, best)
     hop = best else panic("every route has an entrance")
     route = begun_at(graph, plain[hop.route], hop.offset)
