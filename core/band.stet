@@ -38,7 +38,10 @@ pub fn Band.joined(self, other: Band) -> Band? {
   Band { normal: @normal, low: min(@low, other.low), high: max(@high, other.high) }
 }
 
-pub fn Band.is_above(self, point: Point) -> Bool { level(@normal, point) < @low }
+// Whether the band's low edge runs between two points.
+pub fn Band.divides(self, a: Point, b: Point) -> Bool {
+  (level(@normal, a) < @low) != (level(@normal, b) < @low)
+}
 
 // Roughly the nearest point to the pen that's in both the band and the area.
 pub fn Band.foot(self, area: Area, pen: Point) -> Point {

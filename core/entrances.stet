@@ -1,8 +1,8 @@
 // The places where routes may begin, in a k-d tree that finds the nearest one to the pen.
 import sorted
-import ./band { Band, is_within }
 import ./fitting { Fit }
 import ./sheet { Area, Point, is_inside, separation, squared_distance }
+import ./strip { Clearing, Strip, is_along, is_clear, no_clearing }
 
 // The plain cover reaches this point after `offset` moves of the route with this index.
 pub data Entrance { point: Point, route: Size, offset: Size }
@@ -24,22 +24,8 @@ type Content = leaf(List<Entrance>) | fork(Tree, Tree)
 // search would have to look at every entrance of many that share a point.
 data Bounds { area: Area, earliest: (Size, Size) }
 
-// A circle with no entrance inside it, around the pen as it was at the last search. An area's
-// corners stick out toward the pen, so by areas alone, a pen that keeps coming back to about the
-// same place would look again at all that's nearly the nearest.
-data Clearing { center: Point, squared_radius: Int }
-
-// More that's known of entrances that lie along a slanted line, where an area is mostly empty.
-data Strip {
-  band: Band,
-  // This takes the place of the tree's own clearing while the pen is below the band, so that a pen
-  // that goes from side to side has one on each.
-  below: Clearing,
-}
-
-const no_clearing = Clearing { center: Point { x: 0, y: 0 }, squared_radius: 0 }
-
-const leaf_size = 16
+// Reading a leaf from end to end is cheaper than fetching the nodes of a deeper tree.
+const leaf_size = 64
 
 const sample_size = 16
 
@@ -55,7 +41,7 @@ pub fn Tree.of(edit entrances: [Entrance], outer: Fit = Fit {}) -> Tree {
 
   bounds = bounds_of(entrances)
   fit = outer.refined(sample_of(entrances))
-  strip = strip_of(entrances, fit)
+  strip = Strip.of(entrances, fit)
   if entrances.size <= leaf_size or bounds is not some(all) {
     return Tree { bounds, clearing: no_clearing, strip, content: :leaf(entrances.list()) }
   }
@@ -97,6 +83,7 @@ pub fn Tree.search(edit self, pen: Point, is_drawn: [Bool], edit best: Hop?) -> 
 
   claim every entrance in @items() { is_floor(result, entrance, pen) }
 
+  needs_strip = @needs_strip(pen)
   var least: Hop? = none
   match edit @content {
     :leaf(entrances) => {
@@ -121,78 +108,53 @@ pub fn Tree.search(edit self, pen: Point, is_drawn: [Bool], edit best: Hop?) -> 
 
       least = lesser(to_low, to_high)
       @bounds = joined(low.bounds, high.bounds)
-      if edit @strip is some(strip) and low.strip is some(one) and high.strip is some(other) {
+      if needs_strip
+          and edit @strip is some(strip)
+          and low.strip is some(one)
+          and high.strip is some(other) {
         strip.shrink_to_halves(one, other)
       }
     }
   }
 
   hop = try least
-  clearing = Clearing { center: pen, squared_radius: hop.squared_length }
-  if edit @strip is some(strip) and strip.band.is_above(pen) {
-    strip.below = clearing
-  } else {
-    @clearing = clearing
-  }
-
+  if needs_strip and edit @strip is some(strip) { strip.keep_if_opposite(@clearing, pen) }
+  @clearing = Clearing { center: pen, squared_radius: hop.squared_length }
   least
 }
 
-// No hop into the tree is less than this. It stops raising the limit once `best` can't be beaten.
+// No hop into the tree is less than this. It's only a rough limit if that already rules out beating
+// `best`.
 fn Tree.least_possible(self, pen: Point, best: Hop?) -> Hop? {
   claim never panics
   claim every entrance in @items() { is_floor(result, entrance, pen) }
   claim if result is some(hop) { hop.squared_length >= 0 }
 
   Bounds { area, earliest: (route, offset) } = try @bounds
-  clearing = if @strip is some(strip) and strip.band.is_above(pen) {
-    strip.below
-  } else {
-    @clearing
-  }
-
   by_area = squared_distance(pen, area.nearest_to(pen))
 
   // Every entrance was outside the clearing, and the pen's move can only have gained so much.
-  by_clearing = clearing.squared_radius + area.least_change(clearing.center, pen)
+  by_clearing = @clearing.squared_radius + area.least_change(@clearing.center, pen)
   rough = Hop { squared_length: max(by_area, by_clearing), route, offset }
-
-  // A strip takes longer to ask, and has little to add to a clearing that's around the pen.
-  if @strip is some(strip) and clearing.center != pen and is_better(rough, best) {
-    by_strip = strip.least_squared_length(area, clearing, pen)
+  if is_better(rough, best) and @needs_strip(pen) and @strip is some(strip) {
+    by_strip = strip.least_squared_length(area, @clearing, pen)
     if by_strip > rough.squared_length { return Hop { ..rough, squared_length: Int(by_strip) } }
   }
 
   rough
 }
 
-// No entrance is nearer to the pen than the square root of this.
-fn Strip.least_squared_length(self, area: Area, clearing: Clearing, pen: Point) -> i128 {
-  // The foot of the band serves as a clearing with no radius.
-  by_band = @band.least_change(area, @band.foot(area, pen), pen)
-  max(by_band, @band.least_change(area, clearing.center, pen) + clearing.squared_radius)
-}
-
-fn Strip.shrink_to(edit self, entrances: [Entrance]) { @band = band_of(entrances, @band.normal) }
-
-// If the halves run different ways, the old band still has them both.
-fn Strip.shrink_to_halves(edit self, one: Strip, other: Strip) {
-  if one.band.joined(other.band) is some(band) and band.normal == @band.normal { @band = band }
+// A strip takes time to use and to keep tight. It adds little if the clearing is around the pen, or
+// if the pen is near the area for its size.
+fn Tree.needs_strip(self, pen: Point) -> Bool {
+  Bounds { area, .. } = @bounds else return false
+  pen != @clearing.center
+    and squared_distance(pen, area.nearest_to(pen)) > squared_distance(area.low, area.high)
 }
 
 fn sample_of(entrances: [Entrance]) -> List<Point> {
   count = min(entrances.size, sample_size)
   List.filled_by(count, at => entrances[at * entrances.size / count].point)
-}
-
-fn strip_of(entrances: [Entrance], fit: Fit) -> Strip? {
-  Strip { band: band_of(entrances, try fit.normal), below: no_clearing }
-}
-
-fn band_of(entrances: [Entrance], normal: Point) -> Band {
-  var band = Band.empty(normal)
-  for entrance in entrances { band.add(entrance.point) }
-  band
 }
 
 fn least_hop(entrances: [Entrance], pen: Point) -> Hop? {
@@ -252,17 +214,6 @@ spec fn is_bounded(entrances: [Entrance], bounds: Bounds?) -> Bool {
   entrances.size > 0 and every each in entrances {
     is_inside(each.point, all.area) and all.earliest <= (each.route, each.offset)
   }
-}
-
-spec fn is_clear(entrances: [Entrance], clearing: Clearing) -> Bool {
-  clearing.squared_radius >= 0 and every each in entrances {
-    separation(clearing.center, each.point) >= clearing.squared_radius
-  }
-}
-
-spec fn is_along(entrances: [Entrance], strip: Strip) -> Bool {
-  (every each in entrances { is_within(each.point, strip.band) })
-    and is_clear(entrances, strip.below)
 }
 
 pub spec fn is_hop_to(hop: Hop, entrance: Entrance, pen: Point) -> Bool {

@@ -1,18 +1,26 @@
-// Guesses what line some points lie along. A bad guess makes a search slower, but never wrong.
+// Guesses what line or circle some points lie along. A bad guess only makes a search slower.
 import ./band { Band, level, normal_through }
-import ./sheet { Point, squared_distance }
+import ./sheet { Coordinate, Point, squared_distance }
 
-// The normal of a narrow band around the points, if there is one.
-pub data Fit { normal: Point? = none }
+// The normal of a narrow band around the points, and the center of a narrow ring, if there are any.
+pub data Fit { normal: Point? = none, center: Point? = none }
 
 // Fits a sample of some points, given the fit of a larger set that they're part of.
 pub fn Fit.refined(self, sample: [Point]) -> Fit {
   some_point = sample.first() else return Fit {}
-  first = farthest(sample, some_point)
-  last = farthest(sample, first)
+  first = farthest(sample, some_point, some_point)
+  last = farthest(sample, first, first)
   length = F64(squared_distance(first, last)).sqrt()
-  (normal, width) = narrower(@normal, normal_through(first, last), each => band_width(sample, each))
-  Fit { normal: if 4.0 * width < length { normal } else { none } }
+  (normal, band) = narrower(@normal, normal_through(first, last), each => band_width(sample, each))
+  own_center = center_of(first, farthest(sample, first, last), last)
+  (center, ring) = narrower(@center, own_center, each => ring_width(sample, each))
+
+  // A short arc is as good as straight, but it's still worth knowing the center of its circle.
+  is_round = 16.0 * ring < length and (center == @center or 4.0 * ring < band)
+  Fit {
+    normal: if 4.0 * band < length { normal } else { none },
+    center: if is_round { center } else { none },
+  }
 }
 
 // Chooses between two guesses, and gives the width of the one that's chosen. The larger set's is
@@ -28,8 +36,32 @@ fn narrower(inherited: Point?, own: Point?, width_of: fn(Point) -> F64) -> (Poin
   }
 }
 
-fn farthest(sample: [Point], from: Point) -> Point {
-  sample.max_by(point => squared_distance(from, point)) else from
+// The point that's farthest from the nearer of two others.
+fn farthest(sample: [Point], a: Point, b: Point) -> Point {
+  sample.max_by(point => min(squared_distance(a, point), squared_distance(b, point))) else a
+}
+
+// The center of the circle through three points, if that's on the sheet.
+fn center_of(a: Point, b: Point, c: Point) -> Point? {
+  (bx, by, cx, cy) = (F64(b.x - a.x), F64(b.y - a.y), F64(c.x - a.x), F64(c.y - a.y))
+  (to_b, to_c) = (F64(squared_distance(a, b)), F64(squared_distance(a, c)))
+  divisor = 2.0 * (bx * cy - by * cx)
+  Point {
+    x: try coordinate_near(F64(a.x) + (cy * to_b - by * to_c) / divisor),
+    y: try coordinate_near(F64(a.y) + (bx * to_c - cx * to_b) / divisor),
+  }
+}
+
+fn coordinate_near(value: F64) -> Coordinate? { Coordinate.of(try value.round().to_int()) }
+
+fn ring_width(sample: [Point], center: Point) -> F64 {
+  var inner = Int.max_value(), outer = 0
+  for point in sample {
+    inner = min(inner, squared_distance(center, point))
+    outer = max(outer, squared_distance(center, point))
+  }
+
+  F64(outer).sqrt() - F64(inner).sqrt()
 }
 
 fn band_width(sample: [Point], normal: Point) -> F64 {

@@ -113,11 +113,12 @@ test "a plan of many open and closed trails is the model's" (seed: u64, reach: R
 
 // In several of these the pen keeps coming back, so a search leans on what earlier ones found.
 test "a plan of each kind of drawing is the model's" {
-  expect_drawn_as_model(each(Drawing.all).lines(300), each(Kind.all))
+  expect_drawn_as_model(each(Drawing.all).lines(1000), each(Kind.all))
 }
 
 test "a plan of lines from any slant or circle is the model's" (seed: u64, size: u8, kind: Kind) {
-  expect_drawn_as_model(each(Drawing.any_slant, Drawing.any_circle).lines(size, seed), kind)
+  drawing = each(Drawing.any_slant, Drawing.any_circle)
+  expect_drawn_as_model(drawing.lines(2 * Int(size), seed), kind)
 }
 
 fn expect_drawn_as_model(lines: [Line], kind: Kind) {

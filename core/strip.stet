@@ -1,0 +1,89 @@
+// Limits on how near some entrances are to the pen, for where an upright rectangle says too little.
+import ./band { Band, is_within }
+import ./entrances { Entrance }
+import ./fitting { Fit }
+import ./sheet { Area, Point, is_inside, separation, squared_distance }
+
+// A circle with no entrance inside it. A tree keeps one around the pen as it was at the last
+// search. An area's corners stick out toward the pen, so by areas alone, a pen that keeps coming
+// back to about the same place would look again at all that's nearly the nearest.
+pub data Clearing { center: Point, squared_radius: Int }
+
+pub const no_clearing = Clearing { center: Point { x: 0, y: 0 }, squared_radius: 0 }
+
+// What's known of entrances that lie along a slant or a curve, whose area is mostly empty.
+pub type Strip {
+  band: Band,
+  // The last clearing on the other side of the band from the tree's own, for a pen that goes from
+  // side to side.
+  opposite: Clearing,
+  // If the entrances lie along a circle, this is around its center. From near there they're all
+  // about as far, and a clearing around where the pen last was is too lopsided to tell them apart.
+  hub: Clearing?,
+}
+
+pub fn Strip.of(entrances: [Entrance], fit: Fit) -> Strip? {
+  band = band_of(entrances, try fit.normal)
+  hub = fit.center.map(center => clearing_of(entrances, center))
+  Strip { band, opposite: no_clearing, hub }
+}
+
+// No entrance is nearer to the pen than the square root of this. `last` is the tree's clearing.
+pub fn Strip.least_squared_length(self, area: Area, last: Clearing, pen: Point) -> i128 {
+  // The foot of the band serves as a clearing with no radius.
+  by_band = @band.least_change(area, @band.foot(area, pen), pen)
+  same_side = if @band.divides(last.center, pen) { @opposite } else { last }
+  least = max(by_band, @least_outside(same_side, area, pen))
+  if @hub is some(hub) { max(least, @least_outside(hub, area, pen)) } else { least }
+}
+
+fn Strip.least_outside(self, clearing: Clearing, area: Area, pen: Point) -> i128 {
+  @band.least_change(area, clearing.center, pen) + clearing.squared_radius
+}
+
+// Keeps a clearing that the tree is about to replace, if the pen has left that side of the band.
+pub fn Strip.keep_if_opposite(edit self, last: Clearing, pen: Point) {
+  if @band.divides(last.center, pen) { @opposite = last }
+}
+
+pub fn Strip.shrink_to(edit self, entrances: [Entrance]) {
+  @band = band_of(entrances, @band.normal)
+  if @hub is some(hub) { @hub = clearing_of(entrances, hub.center) }
+}
+
+// Shrinks to the strips of a tree's two halves, as far as they were fitted the same way.
+pub fn Strip.shrink_to_halves(edit self, one: Strip, other: Strip) {
+  if one.band.joined(other.band) is some(band) { @band = band }
+  if one.hub is some(a) and other.hub is some(b) and a.center == b.center {
+    @hub = Clearing { center: a.center, squared_radius: min(a.squared_radius, b.squared_radius) }
+  }
+}
+
+fn band_of(entrances: [Entrance], normal: Point) -> Band {
+  var band = Band.empty(normal)
+  for entrance in entrances { band.add(entrance.point) }
+  band
+}
+
+fn clearing_of(entrances: [Entrance], center: Point) -> Clearing {
+  var squared_radius = Int.max_value()
+  for entrance in entrances {
+    squared_radius = min(squared_radius, squared_distance(center, entrance.point))
+  }
+
+  Clearing { center, squared_radius }
+}
+
+// The claims are written in terms of these definitions, which are never compiled.
+
+pub spec fn is_clear(entrances: [Entrance], clearing: Clearing) -> Bool {
+  clearing.squared_radius >= 0 and every entrance in entrances {
+    separation(clearing.center, entrance.point) >= clearing.squared_radius
+  }
+}
+
+pub spec fn is_along(entrances: [Entrance], strip: Strip) -> Bool {
+  (every entrance in entrances { is_within(entrance.point, strip.band) })
+    and is_clear(entrances, strip.opposite)
+    and if strip.hub is some(hub) { is_clear(entrances, hub) }
+}
