@@ -2,7 +2,7 @@
 import sorted
 import ./fitting { Fit }
 import ./sheet { Area, Point, is_inside, separation, squared_distance }
-import ./strip { Clearing, Strip, is_along, is_clear, no_clearing }
+import ./strip { Clearing, Strip, is_along, is_clear, is_in, is_outside, no_clearing }
 
 // The plain cover reaches this point after `offset` moves of the route with this index.
 pub data Entrance { point: Point, route: Size, offset: Size }
@@ -16,6 +16,7 @@ Hop is Ordered
 pub type Tree { bounds: Bounds?, clearing: Clearing, strip: Strip?, content: Content }
   claim is_bounded(items_in(@content), @bounds)
   claim is_clear(items_in(@content), @clearing)
+  claim @clearing.squared_radius >= 0
   claim if @strip is some(strip) { is_along(items_in(@content), strip) }
 
 type Content = leaf(List<Entrance>) | fork(Tree, Tree)
@@ -82,11 +83,13 @@ pub fn Tree.search(edit self, pen: Point, is_drawn: [Bool], edit best: Hop?) -> 
   }
 
   claim every entrance in @items() { is_floor(result, entrance, pen) }
+  claim if result is some(hop) { hop.squared_length >= 0 }
 
   needs_strip = @needs_strip(pen)
   var least: Hop? = none
   match edit @content {
     :leaf(entrances) => {
+      prove every entrance in entrances { entrance.route < is_drawn.size }
       size = entrances.size
       entrances.retain(entrance => not is_drawn[entrance.route])
       least = least_hop(entrances, pen)
@@ -131,13 +134,19 @@ fn Tree.least_possible(self, pen: Point, best: Hop?) -> Hop? {
   claim if result is some(hop) { hop.squared_length >= 0 }
 
   Bounds { area, earliest: (route, offset) } = try @bounds
+
+  // No limit can overflow, since none is more than the hop to this entrance.
+  spec witness = @items()[0].point
+  prove is_inside(witness, area) and is_outside(witness, @clearing)
   by_area = squared_distance(pen, area.nearest_to(pen))
 
   // Every entrance was outside the clearing, and the pen's move can only have gained so much.
   by_clearing = @clearing.squared_radius + area.least_change(@clearing.center, pen)
   rough = Hop { squared_length: max(by_area, by_clearing), route, offset }
   if is_better(rough, best) and @needs_strip(pen) and @strip is some(strip) {
+    prove is_in(witness, strip)
     by_strip = strip.least_squared_length(area, @clearing, pen)
+    prove by_strip <= separation(pen, witness)
     if by_strip > rough.squared_length { return Hop { ..rough, squared_length: Int(by_strip) } }
   }
 
