@@ -1,0 +1,52 @@
+#!/bin/sh
+# Releases programs that use the package, as a user would. None should take much longer than a plain
+# cover, which takes seconds.
+set -eu
+
+package=$PWD
+program=$(mktemp -d)
+trap 'rm -rf "$program"' EXIT
+
+# Prints a block of Stet from README.md, given its number.
+example() {
+  awk -v wanted="$1" \
+    '/^```/ { inside = $0 == "```stet" && ++seen == wanted; next } inside' "$package/README.md"
+}
+
+# Releases the program on standard input. The time limit also stops a runaway proof before it fills
+# the memory.
+release() {
+  cat > src/main.stet
+  stet release --time-limit 30 -v > log 2>&1 || { tail log >&2; exit 1; }
+}
+
+cd "$program"
+mkdir src
+cp "$package/package.stet" .
+example 1 > src/main.stet
+stet add "$package" local/euler
+
+for number in 1 2 3; do
+  example $number > example.txt
+  release < example.txt
+done
+
+# The nodes are of a recursive type, and the order and the positions recurse too.
+release <<'END'
+import local/euler { Position }
+
+type N = zero | more(N)
+data Road { from: N, to: N }
+
+fn key(n: N) -> Int { match n { :zero => 0; :more(t) => 1 + key(t) } }
+fn make(i: Int) -> N { if i == 0 { N.zero } else { N.more(make(i - 1)) } }
+fn less(a: N, b: N) -> Bool { key(a) < key(b) }
+
+fn main() {
+  roads = List<Road>.filled_by(4, i => Road { from: make((i + 1) % 4), to: make((i + 2) % 4) })
+  plan = euler.plan(roads, :undirected, r => (r.from, r.to), less,
+    v => Position { x: Int(less(v, make(3))), y: 0 }, Position { x: 0, y: 0 }) catch _ { panic("range") }
+  Console.print("{plan.trails.size}")
+}
+END
+test "$(out/main)" = 1
