@@ -1,6 +1,7 @@
 #!/bin/sh
 # Releases programs that use the package, as a user would. None should take much longer than a plain
-# cover, which takes seconds.
+# cover, which takes seconds. So none may have to prove a claim of the package's again, for its own
+# types and functions. It would if it reached a `pub` function that has a `proved require`.
 set -eu
 
 package=$PWD
@@ -18,6 +19,7 @@ example() {
 release() {
   cat > src/main.stet
   stet release --time-limit 30 -v > log 2>&1 || { tail log >&2; exit 1; }
+  grep -q 'claims=none' log || { grep ': proved' log >&2; exit 1; }
 }
 
 cd "$program"
@@ -30,6 +32,21 @@ for number in 1 2 3; do
   example $number > example.txt
   release < example.txt
 done
+
+# The examples don't make the numbered calls.
+release <<'END'
+import local/euler { Position }
+
+fn main() {
+  edges: List<(Int, Int)> = [(0, 1), (1, 0)]
+  plain = euler.cover_numbered(edges, :directed, 2, edge => edge)
+  begun = euler.cover_numbered_from(edges, :directed, 2, edge => edge, 1)
+  home = Position { x: 0, y: 0 }
+  plan = euler.plan_numbered(edges, :directed, 2, edge => edge, x => Position { x, y: 0 }, home)
+  Console.print("{plain.is_circuit()} {begun.is_start_used} {plan.total}")
+}
+END
+test "$(out/main)" = "true true 0"
 
 # The nodes are of a recursive type, and the order and the positions recurse too.
 release <<'END'
