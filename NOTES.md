@@ -22,6 +22,7 @@ None.
 - An order only has to be valid on the ends that it's given. Faults that pass rules 2 and 10 needn't be looked for.
 - A misplaced end is a panic even if a plan's home or a position is out of range too.
 - Giving an edge's ends can't fail.
+- A program that makes any of the calls is released in about the time and memory that a plain cover takes.
 - The check of linear growth may be skipped where it can't run.
 - A loop is always travelled forward, and adds two to its node's degree.
 - A node with no edges isn't a piece, and doesn't prevent a circuit.
@@ -41,4 +42,4 @@ None.
 - Different nodes may share a position, and their trails stay separate.
 - A coordinate outside -1,000,000,000 to 1,000,000,000 is a failure. An unknown numbered node is reported first, then the home, even if there are no edges, and then the lowest node, even if no trail could begin there.
 - A node without edges is never asked for its position. Any other is asked at most once, by the name that the edges mention first.
-- A million edges are planned in seconds, even with hundreds of thousands of trails.
+- A million edges are planned in seconds, even with hundreds of thousands of trails, and even if those start along a straight line or a circle, wherever they end. Directed trails that start along other curves are the exception, and README.md gives their time.

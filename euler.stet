@@ -207,6 +207,9 @@ pub fn cover_from<Edge: Copy, Node: Copy>(
   claim places_every_end(input.ends, is_before, named.nodes, named.links)
 
   numbering = checked_numbering(edges, ends, is_before)
+
+  // So `number_for` never refuses this.
+  prove numbering.mentions.size == 2 * numbering.links.size
   number = numbering.number_for(start, is_before)
   Numbering { nodes, links, mentions } = take numbering
   numbered = Graph { kind, node_count: nodes.size, links }
@@ -357,6 +360,9 @@ pub fn plan<Edge: Copy, Node: Copy, Name: Owned>(
   proof if is_order { hops.fits_alike(input, is_before, position, nodes, numbered) }
   pen = point_at(home) else fail OutOfRange<Name>.home
   points = checked_points(nodes, numbered, position, name)
+
+  // So `nearest_first` never refuses these.
+  prove rules.is_placed(numbered, points)
   drawn = nearest_first(numbered, points, pen)
   found = cover_of(edges, nodes, drawn.solution)
   proof answer.keeps_each_edge(input, nodes, numbered, drawn.solution, found)
@@ -413,6 +419,9 @@ pub fn plan_numbered<Edge: Copy>(
   proof hops.fits_alike(input, is_less, position, nodes, numbered)
   pen = point_at(home) else fail OutOfRange<Int>.home
   points = checked_points(nodes, numbered, position, unchanged)
+
+  // So `nearest_first` never refuses these.
+  prove rules.is_placed(numbered, points)
   drawn = nearest_first(numbered, points, pen)
   found = cover_of(edges, nodes, drawn.solution)
   proof hops.is_a_plan(input, is_less, position, home, nodes, numbered, points, pen, drawn, found)

@@ -63,7 +63,7 @@ pub fn Tree.of(edit entrances: [Entrance], outer: Fit = Fit {}) -> Tree {
 
 // Lowers `best` to the least hop from the pen to an entrance of a route that isn't drawn. No hop to
 // an entrance that's left in the tree is less than the result.
-pub fn Tree.search(edit self, pen: Point, is_drawn: [Bool], edit best: Hop?) -> Hop? {
+internal fn Tree.search(edit self, pen: Point, is_drawn: [Bool], edit best: Hop?) -> Hop? {
   proved require every entrance in @items() { entrance.route < is_drawn.size }
   claim terminates
   claim never panics except ["deep recursion"]

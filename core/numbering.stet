@@ -206,7 +206,7 @@ pub fn Numbering.number_for<Node: Copy>(
   wanted: Node,
   is_before: fn(Node, Node) -> Bool,
 ) -> Size? {
-  proved require @mentions.size == 2 * @links.size
+  require @mentions.size == 2 * @links.size
 
   // Whatever the order, nothing that has this number can be told from `wanted`.
   claim if result is some(found) {

@@ -3,7 +3,7 @@ import ./graph { Graph, Move, Route, edge_of }
 import ./rules { head, is_trail, may_begin, tail, times }
 
 // A route as it's drawn from the node that it reaches after `offset` moves.
-pub fn begun_at(graph: Graph, route: Route, offset: Size) -> Route {
+internal fn begun_at(graph: Graph, route: Route, offset: Size) -> Route {
   proved require is_trail(graph, route), is_offset(graph, route, offset)
   claim terminates
   claim never panics

@@ -12,9 +12,10 @@ import ./solution { Solution, is_solution, solve }
 // A solution with its routes as they're drawn, and the square of the length of the hop before each.
 pub data Tour { solution: Solution, squared_hops: List<Int> }
 
-// `points` has the point of each node that has an edge.
+// `points` has the point of each node that has an edge. That's a plain `require`, since a `proved`
+// one on a `pub` function makes each caller's release prove the package's claims again.
 pub fn nearest_first(graph: Graph, points: [Point?], home: Point) -> Tour {
-  proved require is_placed(graph, points)
+  require has_points(graph, points)
   claim terminates
   claim never panics except ["deep recursion"]
 
@@ -103,6 +104,13 @@ fn add_entrances(
       all.push(Entrance { point: point_of(points, route.end), route: index, offset })
     }
   }
+}
+
+fn has_points(graph: Graph, points: [Point?]) -> Bool {
+  claim result == is_placed(graph, points)
+
+  points.size == graph.node_count
+    and graph.links.all(link => points[link.from] is not none and points[link.to] is not none)
 }
 
 fn point_of(points: [Point?], node: Size) -> Point {

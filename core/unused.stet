@@ -50,7 +50,7 @@ pub fn Unused.new(graph: Graph, kind: Kind) -> Unused {
 }
 
 // Uses up the earliest edge by which a node can be left, or returns none if there isn't one.
-pub fn Unused.leave(edit self, node: Size) -> Move? {
+internal fn Unused.leave(edit self, node: Size) -> Move? {
   proved require node < @graph.node_count
   claim terminates
   claim never panics
