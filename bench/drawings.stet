@@ -37,6 +37,10 @@ pub type Drawing =
   | seesaw
   // Lines from a circle end near its center, some of them very near.
   | iris
+  // The same from an ellipse, where the last search says enough, and anything more only adds time.
+  | ellipse
+  // The same from a circle with fine teeth, which fit neither a line nor a circle closely.
+  | gear
   // The seed chooses the line or circle that these start along, and where they end.
   | any_slant
   | any_circle
@@ -72,6 +76,8 @@ pub fn Drawing.lines(self, size: Size, seed: u64 = 1) -> List<Line> {
     :shallow_feather => barb((3 * at, at), (-1_000_000, 3_000_000), at)
     :seesaw => ((at, at), barb((500_000, 500_000), (-300_500_000, 300_500_000), at).1)
     :iris => (on_circle(at, size), near((0, 0), 20.0, edit rng))
+    :ellipse => (flattened(on_circle(at, size)), near((0, 0), 20.0, edit rng))
+    :gear => (on_gear(at, size), near((0, 0), 29.0, edit rng))
     :ring => (on_circle(at, size), on_circle((at + 1) % size, size))
     :scattered_boxes | :any_slant | :any_circle => panic("these were made above")
   })
@@ -121,6 +127,14 @@ fn near(center: Point, bits: F64, edit rng: Rng) -> Point {
 
 fn on_circle(at: Int, count: Int) -> Point {
   toward((0, 0), F64(limit), tau * F64(at) / F64(count))
+}
+
+fn flattened(point: Point) -> Point { (point.0, point.1 / 2) }
+
+// There's a tooth for every 20 points.
+fn on_gear(at: Int, count: Int) -> Point {
+  radius = F64(limit) * (0.9 + 0.0005 * (tau * F64(at) / 20.0).sin())
+  toward((0, 0), radius, tau * F64(at) / F64(count))
 }
 
 fn toward(from: Point, distance: F64, angle: F64) -> Point {

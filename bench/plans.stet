@@ -26,6 +26,8 @@ table cpu_limit(drawing: Drawing) -> Duration {
   :shallow_feather          => 10s
   // These are a fifth of the size.
   :any_slant or :any_circle => 5s
+  // This is the slow case that README.md warns of.
+  :gear                     => 300s
   else                      => 25s
 }
 

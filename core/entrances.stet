@@ -128,7 +128,7 @@ internal fn Tree.search(edit self, pen: Point, is_drawn: [Bool], edit best: Hop?
 
 // No hop into the tree is less than this. It's only a rough limit if that already rules out beating
 // `best`.
-fn Tree.least_possible(self, pen: Point, best: Hop?) -> Hop? {
+inline fn Tree.least_possible(self, pen: Point, best: Hop?) -> Hop? {
   claim never panics
   claim every entrance in @items() { is_floor(result, entrance, pen) }
   claim if result is some(hop) { hop.squared_length >= 0 }
@@ -153,12 +153,14 @@ fn Tree.least_possible(self, pen: Point, best: Hop?) -> Hop? {
   rough
 }
 
-// A strip takes time to use and to keep tight. It adds little if the clearing is around the pen, or
-// if the pen is near the area for its size.
+// A strip takes time to use and to keep tight. It adds little if the pen is near the area for its
+// size. The same goes if the pen has moved less than that size, unless it's near the hub.
 fn Tree.needs_strip(self, pen: Point) -> Bool {
   Bounds { area, .. } = @bounds else return false
-  pen != @clearing.center
-    and squared_distance(pen, area.nearest_to(pen)) > squared_distance(area.low, area.high)
+  squared_size = squared_distance(area.low, area.high)
+  squared_move = squared_distance(@clearing.center, pen)
+  if squared_distance(pen, area.nearest_to(pen)) <= squared_size { return false }
+  squared_move > squared_size or (@strip is some(strip) and strip.has_hub_near(pen, squared_move))
 }
 
 fn sample_of(entrances: [Entrance]) -> List<Point> {

@@ -50,6 +50,11 @@ fn Strip.least_outside(self, clearing: Clearing, area: Area, pen: Point) -> i128
   @band.least_change(area, clearing.center, pen) + clearing.squared_radius
 }
 
+// Whether there's a hub that's fewer than eight such moves from the pen.
+pub fn Strip.has_hub_near(self, pen: Point, squared_move: Int) -> Bool {
+  @hub is some(hub) and squared_distance(pen, hub.center) / 64 < squared_move
+}
+
 // Keeps a clearing that the tree is about to replace, if the pen has left that side of the band.
 pub fn Strip.keep_if_opposite(edit self, last: Clearing, pen: Point) {
   claim every point: Point {

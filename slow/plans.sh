@@ -1,5 +1,5 @@
 #!/bin/sh
-# Plans and checks a million lines in every shape, in two or three minutes. Run it from the top folder.
+# Plans and checks a million lines in every shape, in about four minutes. Run it from the top folder.
 set -eu
 
 folder=$(mktemp -d)
