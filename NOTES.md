@@ -22,7 +22,7 @@ None.
 - An order only has to be valid on the ends that it's given. Faults that pass rules 2 and 10 needn't be looked for.
 - A misplaced end is a panic even if a plan's home or a position is out of range too.
 - Giving an edge's ends can't fail.
-- A program that makes any of the calls is released in about the time and memory that a plain cover takes.
+- A program that makes any of the calls is released in about the time and memory that a plain cover takes, unless a `must` line of its own needs the package's claims.
 - The check of linear growth may be skipped where it can't run.
 - A loop is always travelled forward, and adds two to its node's degree.
 - A node with no edges isn't a piece, and doesn't prevent a circuit.

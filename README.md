@@ -149,7 +149,21 @@ Coordinates run from -1,000,000,000 to 1,000,000,000. Any other fails with `OutO
 
 On a small server, a million edges took 1 to 5 s as rows of dashes, scattered dashes or boxes, tight clusters far apart, all on one line, or all at one position. Directed lines that all end at one point took up to 8 s.
 
-**One kind of drawing is much slower:** directed trails whose starts crowd along a curve or a slanted line, and whose ends are scattered away from it. The pen then searches from a new place each time, and thousands of starts are nearly the nearest. A million such lines took 14 to 23 s from a slanted line, and 37 to 65 s from a circle. Undirected, they took 3 to 5 s.
+The hardest drawings have directed trails whose starts crowd along a line or a curve, and whose ends are scattered away from it. The pen then searches from a new place each time, and thousands of starts are nearly the nearest.
+
+| A million directed lines that start along | And end | Took |
+|-|-|-|
+| A slanted line | On alternate sides, like a feather's barbs, or at two far points in turn | 2 to 6 s |
+| A straight line, at eight slopes and spacings | At random, near or far, on either side | 3 to 12 s |
+| A circle | At its center, near it, or anywhere inside | 6 to 16 s |
+| An ellipse, twice as wide as it's high | Near its center | 3 s |
+| A gear with 50,000 fine teeth | Near its center | 107 s |
+
+**So starts along a curve that isn't a circle can take minutes,** if much of it is about equally far from where the trails end. The gear is the worst that was measured, and its time grows almost as the square of its size: 8 s for 250,000 lines and 34 s for 500,000. Undirected, it takes about 5 s.
+
+## Releasing your program
+
+`stet release` doesn't prove the package's claims again, whichever calls you make and whatever your nodes are. Each example here was released in under 2 s and 300 MB, and so was a plan whose nodes are of a recursive type. The exception is if a `must` line of yours, such as `must not panic`, needs one of those claims.
 
 ## What's proved
 
@@ -181,7 +195,7 @@ These rules are proved for every graph, in terms of your own edges and nodes, if
 **Finishing,** once the nodes are numbered:
 
 - Finding the trails always ends and never panics, with or without a preferred start. No trail is too long for the stack.
-- Ordering a plan's trails always ends, and could only panic by running out of stack. It recurses about 16 levels deep for a million places, but that depth isn't proved, and nor is the time that it takes.
+- Ordering a plan's trails always ends, and could only panic by running out of stack. It recurses about 15 levels deep for a million places, but that depth isn't proved, and nor is the time that it takes.
 
 The claims are on the six calls in euler.stet, in terms that core/promises.stet defines, and lemmas/ has the reasoning. Those about finishing are on `solve`, `solve_from` and `nearest_first` in core/.
 
@@ -227,6 +241,7 @@ So a trail never jumps, as far as your order can tell nodes apart. `<` on floats
 - **Ties.** That covers the order of the trails, and that a loop is travelled forward.
 - **The rest of a preferred start.** When it's used, that the trails are the plain cover's, which one comes first, where a closed one begins, and the order of the others are compared with a slow model in tests/preferred.tests. Small graphs there also show that a start is only passed over when it would take an extra trail.
 - **The rest of a plan.** That its trails are the plain cover's, how its ties go, which way a closed trail goes round, and its `total` are compared with a slow model in tests/pen.tests. Which failure you get, and that `position` is called once for each node with an edge, have tests of their own.
-- **A plan's time.** test/plans.sh plans a million edges in six shapes, and fails if rows of dashes take over 10 s of CPU time, or another shape over 25 s. slow/plans.sh does that for all fourteen in bench/drawings.stet, and allows the two much slower ones 300 s.
+- **A plan's time.** test/plans.sh plans a million edges in ten shapes. It fails if rows of dashes, a feather or lines to two far points take over 10 s of CPU time, or another shape over 25 s. slow/plans.sh does that for every shape in bench/drawings.stet, and allows the gear 300 s. test/slants.sh allows 5 s for 200,000 lines from each of ten random lines and ten random arcs.
+- **Your release.** test/release.sh releases programs that make all six calls, and fails if one takes over 30 s or has to prove a claim.
 
 tests/ also compares `cover` and `cover_numbered` with plain models, and small graphs with a search of every order of their edges. Those graphs have numbers and text as nodes, and orders under which different values are the same node. tests/faulty.tests tries NaNs and faulty orders, and compares what's refused with a plain model of a misplaced end.
