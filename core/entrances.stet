@@ -146,7 +146,6 @@ inline fn Tree.least_possible(self, pen: Point, best: Hop?) -> Hop? {
   if is_better(rough, best) and @needs_strip(pen) and @strip is some(strip) {
     prove is_in(witness, strip)
     by_strip = strip.least_squared_length(area, @clearing, pen)
-    prove by_strip <= separation(pen, witness)
     if by_strip > rough.squared_length { return Hop { ..rough, squared_length: Int(by_strip) } }
   }
 

@@ -394,6 +394,8 @@ proof fn ordered_nodes_compare_alike<Node: Exact>(
     x = nodes[number_at(links, one)]
     y = nodes[number_at(links, other)]
     prove is_before(a, b) == is_before(x, y)
+
+    // The nodes are in the order of their numbers.
     prove is_before(x, y) == (number_at(links, one) < number_at(links, other))
   }
 }

@@ -45,8 +45,10 @@ pub fn nearest_first(graph: Graph, points: [Point?], home: Point) -> Tour {
     invariant are_squared_hops(points, home, routes, squared_hops)
     invariant if plain.size == 1 and _turn == 1 { is_circuit(routes) == is_circuit(plain) }
 
-    // No edge is lost, and nothing that's left would have been a shorter hop at an earlier turn.
+    // No edge is lost.
     invariant is_split(graph, plain, is_drawn, routes)
+
+    // Nothing that's left would have been a shorter hop at an earlier turn.
     invariant is_greedy_so_far(graph, points, home, plain, is_drawn, routes)
 
     var best: Hop? = none

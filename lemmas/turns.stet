@@ -132,10 +132,6 @@ pub proof fn nearest_keeps_it_greedy(
 
   claim is_greedy_so_far(graph, points, home, plain, is_drawn.with_item_at(index, true), after)
 
-  prove every turn in 0..=routes.size {
-    pen_at(points, home, after, turn) == pen_at(points, home, routes, turn)
-  }
-
   prove every other, rival in plain {
     is_drawn[other]
       or every turn in 0..after.size { is_no_nearer(graph, points, home, after, turn, rival) }
