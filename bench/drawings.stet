@@ -35,6 +35,8 @@ pub type Drawing =
   | shallow_feather
   // Lines from a diagonal end at two far points in turn, one on each side.
   | seesaw
+  // The starts are so close along a slant that many share each point, and the pen comes and goes.
+  | crowded_slant
   // Lines from a circle end near its center, some of them very near.
   | iris
   // The same from an ellipse, where the last search says enough, and anything more only adds time.
@@ -75,6 +77,11 @@ pub fn Drawing.lines(self, size: Size, seed: u64 = 1) -> List<Line> {
     :long_feather => barb((at, at), (-10_000_000, 10_000_000), at)
     :shallow_feather => barb((3 * at, at), (-1_000_000, 3_000_000), at)
     :seesaw => ((at, at), barb((500_000, 500_000), (-300_500_000, 300_500_000), at).1)
+    :crowded_slant => {
+      reach = F64(limit / 2) * rng.float()
+      start = toward((0, 0), F64(at - size / 2) / 50.0, 0.55)
+      (start, toward((0, 0), if at % 2 == 0 { reach } else { -reach }, 0.55 + tau / 4.0))
+    }
     :iris => (on_circle(at, size), near((0, 0), 20.0, edit rng))
     :ellipse => (flattened(on_circle(at, size)), near((0, 0), 20.0, edit rng))
     :gear => (on_gear(at, size), near((0, 0), 29.0, edit rng))
