@@ -45,6 +45,7 @@ pub type Drawing =
   | gear
   // The seed chooses the line or circle that these start along, and where they end.
   | any_slant
+  | any_crowd
   | any_circle
   // One closed trail, with an entrance for each edge.
   | ring
@@ -53,6 +54,7 @@ pub type Drawing =
 pub fn Drawing.lines(self, size: Size, seed: u64 = 1) -> List<Line> {
   var rng = random.new(seed)
   if self is :any_slant { return from_a_slant(size, Ends.all[Int(seed % 5)], edit rng) }
+  if self is :any_crowd { return from_a_crowd(size, edit rng) }
   if self is :any_circle { return from_a_circle(size, edit rng) }
   side = size.isqrt()
   if self is :scattered_boxes {
@@ -86,7 +88,7 @@ pub fn Drawing.lines(self, size: Size, seed: u64 = 1) -> List<Line> {
     :ellipse => (flattened(on_circle(at, size)), near((0, 0), 20.0, edit rng))
     :gear => (on_gear(at, size), near((0, 0), 29.0, edit rng))
     :ring => (on_circle(at, size), on_circle((at + 1) % size, size))
-    :scattered_boxes | :any_slant | :any_circle => panic("these were made above")
+    :scattered_boxes | :any_slant | :any_crowd | :any_circle => panic("these were made above")
   })
 }
 
@@ -110,6 +112,17 @@ fn from_a_slant(size: Size, ends: Ends, edit rng: Rng) -> List<Line> {
     }
 
     (starts[at], end)
+  })
+}
+
+// Lines from a slanted line, with 4 to 512 starts for each unit of its length, which may bunch up
+// toward one end. They end at any distance, on either side.
+fn from_a_crowd(size: Size, edit rng: Rng) -> List<Line> {
+  (first, angle) = (around((0, 0), limit / 10, edit rng), tau * rng.float())
+  (length, bunching) = (F64(size) / 2.0.pow(2.0 + 7.0 * rng.float()), 1.0 + 3.0 * rng.float())
+  List<Line>.filled_by(size, _ => {
+    start = toward(first, length * rng.float().pow(bunching), angle)
+    (start, toward(start, F64(limit) * (rng.float() - 0.5), angle + tau / 4.0))
   })
 }
 

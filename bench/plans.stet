@@ -26,6 +26,7 @@ table cpu_limit(drawing: Drawing) -> Duration {
   :shallow_feather          => 10s
   // These are a fifth of the size.
   :any_slant or :any_circle => 5s
+  :any_crowd                => 8s
   // This is the slow case that README.md warns of.
   :gear                     => 300s
   else                      => 25s
@@ -143,7 +144,7 @@ fn main() {
   named = Env.args().map(arg => Drawing.from_name(arg.utf8_lossy()) else fail Problem.usage)
   for drawing in Drawing.all {
     if not named.is_empty() and not named.has(drawing) { continue }
-    if drawing is :any_slant | :any_circle {
+    if drawing is :any_slant | :any_crowd | :any_circle {
       for seed in 0..10 { run(drawing, drawing.lines(200_000, u64(seed)), :directed) }
       continue
     }
