@@ -2,7 +2,7 @@
 import ./band { Band, level, normal_through }
 import ./sheet { Coordinate, Point, squared_distance }
 
-// The normal of a narrow band around the points, and the center of a narrow ring, if there are any.
+// The normal of a narrow band that the points lie in, and the center of a narrow ring, if any.
 pub data Fit { normal: Point? = none, center: Point? = none }
 
 // Fits a sample of some points, given the fit of a larger set that they're part of.
@@ -17,8 +17,11 @@ pub fn Fit.refined(self, sample: [Point]) -> Fit {
 
   // A short arc is as good as straight, but it's still worth knowing the center of its circle.
   is_round = 16.0 * ring < length and (center == @center or 4.0 * ring < band)
+
+  // A few crowded points needn't look like a line. But they keep the larger set's normal, or its
+  // band couldn't shrink as they're drawn.
   Fit {
-    normal: if 4.0 * band < length { normal } else { none },
+    normal: if 4.0 * band < length { normal } else { @normal },
     center: if is_round { center } else { none },
   }
 }
