@@ -1,7 +1,7 @@
 # Notes
 
 ## Open questions
-None.
+- Should directed trails whose starts fill a patch be planned in seconds too? Only lines and circles were asked for, so a patch is taken to be an exception, like other curves.
 
 ## Rules that must always hold
 1. Every edge that I give is travelled exactly once.
@@ -42,4 +42,4 @@ None.
 - Different nodes may share a position, and their trails stay separate.
 - A coordinate outside -1,000,000,000 to 1,000,000,000 is a failure. An unknown numbered node is reported first, then the home, even if there are no edges, and then the lowest node, even if no trail could begin there.
 - A node without edges is never asked for its position. Any other is asked at most once, by the name that the edges mention first.
-- A million edges are planned in seconds, even with hundreds of thousands of trails, and even if those start along a straight line or a circle, wherever they end. Directed trails that start along other curves are the exception, and README.md gives their time.
+- A million edges are planned in seconds, even with hundreds of thousands of trails, and even if those start along a straight line or a circle, wherever they end. Directed trails whose starts lie along other curves, or fill a patch far from their ends, are the exceptions, and README.md gives their times.

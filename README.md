@@ -155,11 +155,14 @@ The hardest drawings have directed trails whose starts crowd along a line or a c
 |-|-|-|
 | A slanted line | On alternate sides, like a feather's barbs, or at two far points in turn | 2 to 6 s |
 | A straight line, at eight slopes and spacings | At random, near or far, on either side | 3 to 12 s |
+| A slanted line, with up to hundreds at each point | At any distance, on either side | 8 to 11 s |
 | A circle | At its center, near it, or anywhere inside | 6 to 16 s |
 | An ellipse, twice as wide as it's high | Near its center | 3 s |
 | A gear with 50,000 fine teeth | Near its center | 107 s |
 
-**So starts along a curve that isn't a circle can take minutes,** if much of it is about equally far from where the trails end. The gear is the worst that was measured, and its time grows almost as the square of its size: 8 s for 250,000 lines and 34 s for 500,000. Undirected, it takes about 5 s.
+**So starts along a curve that isn't a circle can take minutes,** if much of it is about equally far from where the trails end. The gear is the worst curve that was measured, and its time grows almost as the square of its size: 8 s for 250,000 lines and 34 s for 500,000. Undirected, it takes about 5 s.
+
+**So can starts that fill a patch,** if the trails end far off on both sides, at varied distances. A million directed lines from a square 1,000 wide took 32 s. The worst drawing of all was a slanted ribbon, 10,000 long and about 280 wide, which took 24 s for 250,000 lines, 50 s for 500,000 and 222 s for a million.
 
 ## Releasing your program
 
@@ -241,7 +244,7 @@ So a trail never jumps, as far as your order can tell nodes apart. `<` on floats
 - **Ties.** That covers the order of the trails, and that a loop is travelled forward.
 - **The rest of a preferred start.** When it's used, that the trails are the plain cover's, which one comes first, where a closed one begins, and the order of the others are compared with a slow model in tests/preferred.tests. Small graphs there also show that a start is only passed over when it would take an extra trail.
 - **The rest of a plan.** That its trails are the plain cover's, how its ties go, which way a closed trail goes round, and its `total` are compared with a slow model in tests/pen.tests. Which failure you get, and that `position` is called once for each node with an edge, have tests of their own.
-- **A plan's time.** test/plans.sh plans a million edges in ten shapes. It fails if rows of dashes, a feather or lines to two far points take over 10 s of CPU time, or another shape over 25 s. slow/plans.sh does that for every shape in bench/drawings.stet, and allows the gear 300 s. test/slants.sh allows 5 s for 200,000 lines from each of ten random lines and ten random arcs.
+- **A plan's time.** test/plans.sh plans a million edges in ten shapes. It fails if rows of dashes, a feather or lines to two far points take over 10 s of CPU time, or another shape over 25 s. slow/plans.sh does that for every shape in bench/drawings.stet, and allows the gear 300 s. test/slants.sh allows 5 s for 200,000 lines from each of ten random lines and ten random arcs. test/crowds.sh allows 25 s for a million lines whose starts crowd along a slant, and 8 s for 200,000 from each of ten random ones.
 - **Your release.** test/release.sh releases programs that make all six calls, and fails if one takes over 30 s or has to prove a claim.
 
 tests/ also compares `cover` and `cover_numbered` with plain models, and small graphs with a search of every order of their edges. Those graphs have numbers and text as nodes, and orders under which different values are the same node. tests/faulty.tests tries NaNs and faulty orders, and compares what's refused with a plain model of a misplaced end.
