@@ -25,6 +25,15 @@ test "nodes that the order can't tell apart are one node, named as it was first"
   expect found.trails.size == 1 and found.unbalanced == ["Ayr", "Bath"]
 }
 
+test "both zeros are one node, which keeps the sign that it had first" {
+  edges: List<(F64, F64)> = [(-0.0, F64.infinity()), (F64.infinity(), 0.0)]
+  found = euler.cover(edges, :directed, edge => edge, (a, b) => a < b)
+  expect found.is_circuit()
+  trail = found.trails[0]
+  expect trail.steps.map(step => step.index) == [0, 1]
+  expect trail.start.bits() == 1 << 63 and trail.end.bits() == 1 << 63
+}
+
 test "the report follows the caller's order" {
   edges: List<Pair> = [(1, 2), (3, 4)]
   found = euler.cover(edges, :directed, edge => edge, (a, b) => a > b)

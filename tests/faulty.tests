@@ -72,6 +72,29 @@ test "that order is refused on a unit square too, however its sides are listed" 
   expect_refused(sides, (a, b) => a.0 < b.0 or a.1 < b.1)
 }
 
+// A failure that was caught here would make the call return, so only a panic passes.
+test "a misplaced end is a panic, even if the home or every node is out of range" {
+  edges: List<(F64, F64)> = [(1.0, 2.0), (nan, 3.0)]
+  outside = Position { x: 1_000_000_001, y: 0 }
+  (position, pen) = each((home, outside), (outside, home))
+  sim.allow_panics(1)
+  expect tasks.isolated(() => {
+    _ = euler.plan(edges, :directed, edge => edge, (a, b) => a < b, _ => position, pen) catch _ {}
+  }) fails tasks.StopReport { .. }
+}
+
+test "every call refuses an order that isn't strict" {
+  expect_refused([(1, 2), (2, 1)], (a, b) => a <= b)
+}
+
+test "with no edges, even an order that isn't strict is accepted" {
+  edges = List<(Int, Int)>()
+  kind = each(Kind.all)
+  expect euler.cover(edges, kind, edge => edge, (a, b) => a <= b).trails.is_empty()
+  expect euler.cover_from(edges, kind, edge => edge, (a, b) => a <= b, 1).cover.trails.is_empty()
+  expect euler.plan(edges, kind, edge => edge, (a, b) => a <= b, _ => home, home).trails.is_empty()
+}
+
 // Each of these orders is valid on the ends that it's given, though not on all values.
 
 test "a lone edge from NaN is a loop" {
@@ -248,6 +271,12 @@ test "a start that's NaN isn't taken to be the lowest node" {
   found = euler.cover_from(strokes, kind, stroke => stroke, (a, b) => a < b, (nan, 0.0))
   expect not found.is_start_used
   expect found.cover == euler.cover(strokes, kind, stroke => stroke, (a, b) => a < b)
+}
+
+test "a start that's NaN is used if there's only one node" {
+  found = euler.cover_from([(1.0, 1.0)], :directed, edge => edge, (a, b) => a < b, nan)
+  expect found.is_start_used
+  expect found.cover.trails.map(trail => (trail.start, trail.end)) == [(1.0, 1.0)]
 }
 
 // 10 and 11 are one node, named 10. The start is near enough to 10, but the trail leaves from 11.

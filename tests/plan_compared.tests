@@ -62,6 +62,16 @@ test "a tie goes to the earlier trail, even at its far end" {
   expect found.hops == [5.0, 20.0.sqrt()]
 }
 
+test "a tie between trails follows the caller's order" {
+  loops: List<Pair> = [(1, 1), (-2, -2), (4, 4)]
+  home = at((0, 0))
+  rising = euler.plan(loops, :undirected, edge => edge, (a, b) => a < b, x => at((x, 0)), home)
+  falling = euler.plan(loops, :undirected, edge => edge, (a, b) => a > b, x => at((x, 0)), home)
+  expect rising.trails.map(trail => trail.start) == [1, -2, 4]
+  expect falling.trails.map(trail => trail.start) == [1, 4, -2]
+  for found in [rising, falling] { expect found.hops == [1.0, 3.0, 6.0] and found.total == 10.0 }
+}
+
 test "no edges need no trails and no hops" {
   found = plan([], each(Kind.all))
   expect found == Plan { trails: [], hops: [], total: 0.0, unbalanced: [], pieces: [] }
@@ -71,6 +81,31 @@ test "the home is named if it's out of range, and otherwise the lowest node" {
   lines: List<Line> = [((7, 1_000_000_001), (0, 0)), ((0, 0), (6, -1_000_000_001))]
   expect plan(lines, each(Kind.all)) fails :node((6, -1_000_000_001))
   expect plan(lines, each(Kind.all), (1_000_000_001, 0)) fails :home
+}
+
+fn outside_if_odd(node: Int) -> Position {
+  at((if node % 2 == 1 { 1_000_000_001 } else { 0 }, 0))
+}
+
+test "the lowest node that's out of range is the lowest in the caller's order" {
+  edges: List<Pair> = [(1, 2), (3, 4)]
+  home = at((0, 0))
+  expect euler.plan(
+    edges,
+    :directed,
+    edge => edge,
+    (a, b) => a < b,
+    outside_if_odd,
+    home,
+  ) fails :node(1)
+  expect euler.plan(
+    edges,
+    :directed,
+    edge => edge,
+    (a, b) => a > b,
+    outside_if_odd,
+    home,
+  ) fails :node(3)
 }
 
 // Plans fragments whose nodes borrow from them, and are the same in either case.

@@ -67,6 +67,19 @@ test "of several trails that start there, only the earliest is moved" {
   expect found.is_start_used and indexes(found) == [[1], [0], [2]]
 }
 
+test "a trail that only goes through the start is passed over for one that may begin there" {
+  edges: List<Pair> = [(0, 1), (1, 2), (1, 3)]
+  plain = euler.cover(edges, :undirected, edge => edge, (a, b) => a < b)
+  expect plain.trails.map(trail => trail.steps.map(step => step.index)) == [[0, 1], [2]]
+  expect plain.trails.map(trail => (trail.start, trail.end)) == [(0, 2), (1, 3)]
+
+  (start, end, direction) = each((1, 3, Direction.forward), (3, 1, Direction.backward))
+  found = cover_from(edges, :undirected, start)
+  expect found.is_start_used and indexes(found) == [[2], [0, 1]]
+  expect ends_of(found)[0] == (start, end) and first_directions(found) == [direction]
+  expect found.cover.trails[1] == plain.trails[0]
+}
+
 test "a start that has no edges, or is out of range, isn't used" {
   edges: List<Pair> = [(0, 1)]
   kind = each(Kind.all)
