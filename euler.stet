@@ -1,19 +1,21 @@
 // Covers every edge of a multigraph exactly once with the fewest possible trails, and names the
 // nodes that prevent a single circuit. It can also plan a pen's way from trail to trail.
+//
+// All six calls begin with the same two claims, `is_sound` and `is_best_and_explained`, which are
+// spelled out at the top of core/promises.stet. A call's other claims say what's special to it.
 
 pub module
 
 import ./core/graph { Graph, Link, Move, Route, edge_of, is_forward }
-import ./core/joints { is_unbroken, refuse_order }
+import ./core/joints { refuse_jumps }
 import ./core/numbering { Numbering, checked_numbering, number_nodes, places_every_end }
 import ./core/outset { solve_from }
-import ./core/promises { input_of, is_less, is_on_sheet }
+import ./core/promises { cover_in, input_of, is_less, is_on_sheet }
 import ./core/sheet { Point }
 import ./core/solution { Solution, solve }
 import ./core/tour { nearest_first }
 import ./lemmas/answer { shows_route, shows_solution }
 import ./lemmas/hops { shows_points }
-import ./lemmas/names
 import ./lemmas/report { is_in_use }
 import ./lemmas/start as starts
 import ./core/rules
@@ -59,35 +61,13 @@ pub fn cover<Edge: Copy, Node: Copy>(
   spec input = input_of(edges, kind, ends)
   spec is_order = is_strict_weak_order(input.ends, is_before)
 
-  // Every edge is travelled once, in a direction that it allows, and no trail jumps, even if the
-  // order is faulty.
-  claim promises.is_cover(input, is_before, result.trails)
+  claim promises.is_sound(input, is_before, result)
+  claim if is_order { promises.is_best_and_explained(input, is_before, result) }
 
-  // No cover has fewer trails, and if a single circuit exists, that's the result.
-  claim if is_order {
-    promises.no_cover_has_fewer(input, is_before, result.trails.size)
-  }
-
-  claim if is_order {
-    result.is_circuit() == promises.has_circuit(input, is_before)
-  }
-
-  // The report names just the unbalanced nodes, and the lowest of each piece if there are several.
-  claim if is_order {
-    promises.names_unbalanced(input, is_before, result.unbalanced)
-  }
-
-  claim if is_order { promises.names_pieces(input, is_before, result.pieces) }
-
-  // Nobody is left without both a circuit and a reason, or is given a reason that isn't one.
-  claim promises.is_silent(result) == (result.is_circuit() or edges.is_empty())
-
-  // Of several values that are the same node, results have the one that the edges mention first.
-  claim if is_order { promises.uses_first_names(input, is_before, result) }
-
-  // An order that misplaces an end among the nodes that were found gets no answer.
+  // An order that misplaces an end among the nodes gets no answer, but a valid one isn't refused.
   spec named = number_nodes(edges, ends, is_before)
   claim places_every_end(input.ends, is_before, named.nodes, named.links)
+  claim if is_order { joints.refuse_order never called }
 
   // This lets `cover_from` prove that it gives the same cover when its start isn't used.
   spec plain = Graph { kind, node_count: named.nodes.size, links: named.links }
@@ -96,24 +76,8 @@ pub fn cover<Edge: Copy, Node: Copy>(
   Numbering { nodes, links, mentions } = checked_numbering(edges, ends, is_before)
   numbered = Graph { kind, node_count: nodes.size, links }
   found = cover_graph(edges, nodes, numbered)
-  proof answer.keeps_each_edge(input, nodes, numbered, solve(numbered), found)
-  proof if is_order {
-    answer.is_a_cover(input, is_before, nodes, numbered, solve(numbered), found)
-    answer.has_the_fewest_trails(input, is_before, nodes, numbered, solve(numbered), found)
-    report.names_unbalanced(input, is_before, nodes, numbered, solve(numbered), found)
-    report.names_pieces(input, is_before, nodes, numbered, solve(numbered), found)
-    names.are_first(input, is_before, nodes, numbered, solve(numbered), found)
-  }
-
-  prove every trail in found.trails { joints.is_made_of(input, trail) }
-  for trail in found.trails {
-    is_sound = is_unbroken(trail, mentions, is_before)
-
-    // A valid order is never refused.
-    prove if is_order { is_sound }
-    if not is_sound { refuse_order() }
-  }
-
+  proof answer.keeps_promises(input, is_before, nodes, numbered, solve(numbered), found)
+  refuse_jumps(found.trails, mentions, is_before)
   found
 }
 
@@ -136,22 +100,12 @@ pub fn cover_numbered<Edge: Copy>(
 ) -> Cover<Edge, Int> fails UnknownNode {
   spec input = input_of(edges, kind, ends)
 
+  claim if succeeds { promises.is_sound(input, is_less, result) }
+  claim if succeeds { promises.is_best_and_explained(input, is_less, result) }
+
   // Edges are refused just when an end is out of range, and the first such end is named.
   claim succeeds == every edge in edges { is_in_range(ends(edge), node_count) }
   claim if fails error { is_first_unknown(edges, node_count, ends, error) }
-
-  // The rest are explained in `cover`.
-  claim if succeeds { promises.is_cover(input, is_less, result.trails) }
-  claim if succeeds {
-    promises.no_cover_has_fewer(input, is_less, result.trails.size)
-  }
-
-  claim if succeeds { result.is_circuit() == promises.has_circuit(input, is_less) }
-  claim if succeeds { promises.names_unbalanced(input, is_less, result.unbalanced) }
-  claim if succeeds { promises.names_pieces(input, is_less, result.pieces) }
-  claim if succeeds {
-    promises.is_silent(result) == (result.is_circuit() or edges.is_empty())
-  }
 
   numbered = Graph { kind, node_count, links: checked_links(edges, node_count, ends) }
   nodes = List<Int>.filled_by(node_count, node => node)
@@ -159,10 +113,7 @@ pub fn cover_numbered<Edge: Copy>(
   // Each node is its own number, so the lemmas about `cover` apply.
   prove answer.is_renaming(input, is_less, nodes, numbered)
   found = cover_graph(edges, nodes, numbered)
-  proof answer.is_a_cover(input, is_less, nodes, numbered, solve(numbered), found)
-  proof answer.has_the_fewest_trails(input, is_less, nodes, numbered, solve(numbered), found)
-  proof report.names_unbalanced(input, is_less, nodes, numbered, solve(numbered), found)
-  proof report.names_pieces(input, is_less, nodes, numbered, solve(numbered), found)
+  proof answer.keeps_promises(input, is_less, nodes, numbered, solve(numbered), found)
   found
 }
 
@@ -183,6 +134,11 @@ pub fn cover_from<Edge: Copy, Node: Copy>(
   spec input = input_of(edges, kind, ends)
   spec is_order = is_strict_weak_order(input.ends, is_before)
 
+  claim promises.is_sound(input, is_before, result.cover)
+  claim if is_order {
+    promises.is_best_and_explained(input, is_before, result.cover)
+  }
+
   // If the start is said to be used, the first trail begins there, even if the order is faulty.
   claim if result.is_start_used {
     promises.begins_at(input, is_before, result.cover.trails, start)
@@ -197,14 +153,10 @@ pub fn cover_from<Edge: Copy, Node: Copy>(
     result.is_start_used or promises.none_may_begin(input, is_before, result.cover.trails, start)
   }
 
-  // It keeps a cover's promises, which are explained in `cover`.
-  claim promises.is_cover(input, is_before, result.cover.trails)
-  claim if is_order {
-    promises.is_best_and_explained(input, is_before, result.cover)
-  }
-
+  // The order is checked as in `cover`.
   spec named = number_nodes(edges, ends, is_before)
   claim places_every_end(input.ends, is_before, named.nodes, named.links)
+  claim if is_order { joints.refuse_order never called }
 
   numbering = checked_numbering(edges, ends, is_before)
 
@@ -215,34 +167,18 @@ pub fn cover_from<Edge: Copy, Node: Copy>(
   numbered = Graph { kind, node_count: nodes.size, links }
   outset = solve_from(numbered, number)
   found = cover_of(edges, nodes, outset.solution)
+  proof answer.keeps_promises(input, is_before, nodes, numbered, outset.solution, found)
+  refuse_jumps(found.trails, mentions, is_before)
   prove if cover(edges, kind, ends, is_before) returns plain {
     outset.is_start_used or identical(found, plain)
   }
 
-  proof answer.keeps_each_edge(input, nodes, numbered, outset.solution, found)
   proof starts.is_begun_at(input, is_before, start, nodes, numbered, number, outset, found)
-  proof if is_order {
-    starts.keeps_promises(input, is_before, nodes, numbered, outset.solution, found)
-  }
-
   proof if is_strict_weak_order(input.ends + [start], is_before) {
     prove is_order
     starts.is_not_passed_over(input, is_before, start, nodes, numbered, number, outset, found)
   }
 
-  prove every trail in found.trails { joints.is_made_of(input, trail) }
-  prove identical(input.ends, mentions)
-  for _at, trail in found.trails {
-    invariant every done in found.trails[.._at] { promises.is_trail(input, is_before, done) }
-
-    is_sound = is_unbroken(trail, mentions, is_before)
-
-    // A valid order is never refused.
-    prove if is_order { is_sound }
-    if not is_sound { refuse_order() }
-  }
-
-  prove every trail in found.trails { promises.is_trail(input, is_before, trail) }
   CoverFrom { cover: found, is_start_used: outset.is_start_used }
 }
 
@@ -256,6 +192,9 @@ pub fn cover_numbered_from<Edge: Copy>(
   start: Int,
 ) -> CoverFrom<Edge, Int> fails UnknownNode {
   spec input = input_of(edges, kind, ends)
+
+  claim if succeeds { promises.is_sound(input, is_less, result.cover) }
+  claim if succeeds { promises.is_best_and_explained(input, is_less, result.cover) }
 
   // Edges are refused as in `cover_numbered`, whatever the start.
   claim succeeds == every edge in edges { is_in_range(ends(edge), node_count) }
@@ -274,9 +213,6 @@ pub fn cover_numbered_from<Edge: Copy>(
     promises.none_may_begin(input, is_less, result.cover.trails, start)
   }
 
-  claim if succeeds { promises.is_cover(input, is_less, result.cover.trails) }
-  claim if succeeds { promises.is_best_and_explained(input, is_less, result.cover) }
-
   numbered = Graph { kind, node_count, links: checked_links(edges, node_count, ends) }
   nodes = List<Int>.filled_by(node_count, node => node)
   number = Size.of(start)
@@ -285,7 +221,7 @@ pub fn cover_numbered_from<Edge: Copy>(
   prove answer.is_renaming(input, is_less, nodes, numbered)
   outset = solve_from(numbered, number)
   found = cover_of(edges, nodes, outset.solution)
-  proof starts.keeps_promises(input, is_less, nodes, numbered, outset.solution, found)
+  proof answer.keeps_promises(input, is_less, nodes, numbered, outset.solution, found)
   proof starts.is_not_passed_over(input, is_less, start, nodes, numbered, number, outset, found)
   CoverFrom { cover: found, is_start_used: outset.is_start_used }
 }
@@ -337,16 +273,20 @@ pub fn plan<Edge: Copy, Node: Copy, Name: Owned>(
   spec input = input_of(edges, kind, ends)
   spec is_order = is_strict_weak_order(input.ends, is_before)
 
+  claim if succeeds { promises.is_sound(input, is_before, cover_in(result)) }
+  claim if succeeds and is_order {
+    promises.is_best_and_explained(input, is_before, cover_in(result))
+  }
+
   // A plan is refused just when the home or a node is out of range.
   claim if is_order {
     succeeds == promises.fits_sheet(input, is_before, position, home)
   }
 
-  // It keeps a cover's promises, which are explained in `cover`.
-  claim if succeeds { promises.is_cover(input, is_before, result.trails) }
-  claim if succeeds and is_order { promises.keeps_other_promises(input, is_before, result) }
+  // The order is checked as in `cover`.
   spec named = number_nodes(edges, ends, is_before)
   claim places_every_end(input.ends, is_before, named.nodes, named.links)
+  claim if is_order { joints.refuse_order never called }
 
   // The pen never hops to a place when a trail not yet drawn could begin at a nearer one.
   claim if succeeds and is_order {
@@ -365,18 +305,10 @@ pub fn plan<Edge: Copy, Node: Copy, Name: Owned>(
   prove rules.is_placed(numbered, points)
   drawn = nearest_first(numbered, points, pen)
   found = cover_of(edges, nodes, drawn.solution)
-  proof answer.keeps_each_edge(input, nodes, numbered, drawn.solution, found)
+  proof answer.keeps_promises(input, is_before, nodes, numbered, drawn.solution, found)
+  refuse_jumps(found.trails, mentions, is_before)
   proof if is_order {
-    hops.is_a_plan(input, is_before, position, home, nodes, numbered, points, pen, drawn, found)
-  }
-
-  prove every trail in found.trails { joints.is_made_of(input, trail) }
-  for trail in found.trails {
-    is_sound = is_unbroken(trail, mentions, is_before)
-
-    // A valid order is never refused.
-    prove if is_order { is_sound }
-    if not is_sound { refuse_order() }
+    hops.are_alike(input, is_before, position, home, nodes, numbered, points, pen, drawn, found)
   }
 
   plan_of(found, drawn.squared_hops)
@@ -397,14 +329,17 @@ pub fn plan_numbered<Edge: Copy>(
 ) -> Plan<Edge, Int> fails UnknownNode | OutOfRange<Int> {
   spec input = input_of(edges, kind, ends)
 
+  claim if succeeds { promises.is_sound(input, is_less, cover_in(result)) }
+  claim if succeeds {
+    promises.is_best_and_explained(input, is_less, cover_in(result))
+  }
+
   // A plan is refused just when an end is unknown, or the home or a node is out of range.
   claim succeeds
     == ((every edge in edges { is_in_range(ends(edge), node_count) })
       and promises.fits_sheet(input, is_less, position, home))
 
   // The rest are explained in `plan`.
-  claim if succeeds { promises.is_cover(input, is_less, result.trails) }
-  claim if succeeds { promises.keeps_other_promises(input, is_less, result) }
   claim if succeeds {
     promises.is_nearest_first(input, is_less, position, home, result.trails)
   }
@@ -424,7 +359,8 @@ pub fn plan_numbered<Edge: Copy>(
   prove rules.is_placed(numbered, points)
   drawn = nearest_first(numbered, points, pen)
   found = cover_of(edges, nodes, drawn.solution)
-  proof hops.is_a_plan(input, is_less, position, home, nodes, numbered, points, pen, drawn, found)
+  proof answer.keeps_promises(input, is_less, nodes, numbered, drawn.solution, found)
+  proof hops.are_alike(input, is_less, position, home, nodes, numbered, points, pen, drawn, found)
   plan_of(found, drawn.squared_hops)
 }
 

@@ -1,6 +1,7 @@
 // Generic code is only proved for the types that it's given. These calls have the claims of covers
 // and plans proved for the kinds of node that callers use, with any `ends`, order and `position`.
 // This file has no `pub module` line, so callers can't import it.
+import ./core/joints
 import ./core/promises
 import ./euler { Cover, CoverFrom, Kind, OutOfRange, Plan, Position, UnknownNode }
 
@@ -141,9 +142,17 @@ pub fn numbered_pairs_return(
 
 pub fn compared_pairs_return(edges: [(Int, Int)], kind: Kind) -> Cover<(Int, Int), Int> {
   claim terminates
-  claim never panics
+
+  // Together these say that it never panics. The second follows from what `cover` claims.
+  claim never panics except [joints.refuse_order]
+  claim joints.refuse_order never called
 
   // This order is valid, so `cover` doesn't refuse it.
   prove is_strict_weak_order(promises.input_of(edges, kind, edge => edge).ends, (a, b) => a < b)
   euler.cover(edges, kind, edge => edge, (a, b) => a < b)
+}
+
+// So what's promised of a cover's `is_circuit` is true of a plan's too.
+pub proof fn plan_is_a_circuit_if_its_cover_is<Item: Copy, Node: Copy>(plan: Plan<Item, Node>) {
+  claim plan.is_circuit() == promises.cover_in(plan).is_circuit()
 }

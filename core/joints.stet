@@ -5,9 +5,24 @@
 import ../euler { Step, Trail }
 import ./promises { Input, is_end, is_step }
 
+// Panics unless every trail is unbroken. The ends of edge e are at 2 * e and 2 * e + 1 in `ends`.
+pub fn refuse_jumps<Edge: Copy, Node: Copy>(
+  trails: [Trail<Edge, Node>],
+  ends: [Node],
+  is_before: fn(Node, Node) -> Bool,
+) {
+  claim every input: Input<Edge, Node> {
+    if identical(input.ends, ends) and every trail in trails { is_made_of(input, trail) } {
+      every trail in trails { promises.is_trail(input, is_before, trail) }
+    }
+  }
+
+  if not trails.all(trail => is_unbroken(trail, ends, is_before)) { refuse_order() }
+}
+
 // Whether each step starts where the one before it ended, and the trail's start, end and is_closed
 // are right. The ends of edge e are at 2 * e and 2 * e + 1 in `ends`.
-pub fn is_unbroken<Edge: Copy, Node: Copy>(
+fn is_unbroken<Edge: Copy, Node: Copy>(
   trail: Trail<Edge, Node>,
   ends: [Node],
   is_before: fn(Node, Node) -> Bool,

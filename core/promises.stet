@@ -2,6 +2,34 @@
 // are written in these terms, which are never compiled and call none of the code.
 import ../euler { Cover, Kind, Plan, Position, Step, Trail }
 
+// What all six calls promise, even if the order is faulty.
+pub spec fn is_sound<Edge: Copy, Node: Copy>(
+  input: Input<Edge, Node>,
+  is_before: fn(Node, Node) -> Bool,
+  found: Cover<Edge, Node>,
+) -> Bool {
+  // Every edge is travelled once, in a direction that it allows, and no trail jumps.
+  is_cover(input, is_before, found.trails)
+    // Nobody is left without both a circuit and a reason, or is given a reason that isn't one.
+    and is_silent(found) == (found.is_circuit() or input.edges.size == 0)
+}
+
+// What all six calls also promise if the order is valid.
+pub spec fn is_best_and_explained<Edge: Copy, Node: Copy>(
+  input: Input<Edge, Node>,
+  is_before: fn(Node, Node) -> Bool,
+  found: Cover<Edge, Node>,
+) -> Bool {
+  // No cover has fewer trails, and if a single circuit exists, that's the result.
+  no_cover_has_fewer(input, is_before, found.trails.size)
+    and found.is_circuit() == has_circuit(input, is_before)
+    // The report names just the unbalanced nodes, and the lowest of each of several pieces.
+    and names_unbalanced(input, is_before, found.unbalanced)
+    and names_pieces(input, is_before, found.pieces)
+    // Of several values that are the same node, results have the one that the edges mention first.
+    and uses_first_names(input, is_before, found)
+}
+
 // What a caller gave. The ends of edge e are at 2 * e and 2 * e + 1 in `ends`.
 pub spec data Input<Edge: Copy, Node: Copy> { edges: List<Edge>, kind: Kind, ends: List<Node> }
   where ends.size == 2 * edges.size
@@ -275,21 +303,9 @@ pub spec fn fits_sheet<Edge: Copy, Node: Copy>(
   }
 }
 
-// What `cover` claims, apart from `is_cover`, said of a plan.
-pub spec fn keeps_other_promises<Edge: Copy, Node: Copy>(
-  input: Input<Edge, Node>,
-  is_before: fn(Node, Node) -> Bool,
-  plan: Plan<Edge, Node>,
-) -> Bool {
-  no_cover_has_fewer(input, is_before, plan.trails.size)
-    and plan.is_circuit() == has_circuit(input, is_before)
-    and names_unbalanced(input, is_before, plan.unbalanced)
-    and names_pieces(input, is_before, plan.pieces)
-    and uses_first_names(input, is_before, Cover {
-      trails: plan.trails,
-      unbalanced: plan.unbalanced,
-      pieces: plan.pieces,
-    })
+// A plan's trails and report, without its hops.
+pub spec fn cover_in<Edge: Copy, Node: Copy>(plan: Plan<Edge, Node>) -> Cover<Edge, Node> {
+  Cover { trails: plan.trails, unbalanced: plan.unbalanced, pieces: plan.pieces }
 }
 
 // Whether a pen may begin drawing a trail at this node.
@@ -381,17 +397,4 @@ pub spec fn none_may_begin<Edge: Copy, Node: Copy>(
   node: Node,
 ) -> Bool {
   every trail in trails { not may_begin(input, is_before, trail, node) }
-}
-
-// What `cover` claims of its answer, apart from `is_cover`.
-pub spec fn is_best_and_explained<Edge: Copy, Node: Copy>(
-  input: Input<Edge, Node>,
-  is_before: fn(Node, Node) -> Bool,
-  found: Cover<Edge, Node>,
-) -> Bool {
-  no_cover_has_fewer(input, is_before, found.trails.size)
-    and found.is_circuit() == has_circuit(input, is_before)
-    and names_unbalanced(input, is_before, found.unbalanced)
-    and names_pieces(input, is_before, found.pieces)
-    and uses_first_names(input, is_before, found)
 }

@@ -64,4 +64,6 @@ pub spec fn is_solution(graph: Graph, solution: Solution) -> Bool {
     } else {
       rules.names_each_piece(graph, solution.pieces)
     }
+    and (solution.unbalanced.is_empty() and solution.pieces.is_empty())
+      == (rules.has_circuit(graph) or graph.links.is_empty())
 }

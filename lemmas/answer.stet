@@ -1,11 +1,14 @@
 // What's true of a numbered graph's solution is true of it in the caller's own edges and nodes.
 import ../core/graph { Graph, Route }
+import ../core/joints
 import ../core/numbering { is_named_by }
 import ../core/promises { Input, is_end, is_step }
 import ../core/rules { head, tail }
 import ../core/solution { Solution, is_solution }
 import ../euler { Cover, Step, Trail }
+import ./names
 import ./numbers { are_moves_of, is_copy, number_of }
+import ./report
 
 // Whether a graph is the input in numbers, and `nodes` has the end that each number stands for.
 pub spec fn is_renaming<Edge: Copy, Node: Copy>(
@@ -56,7 +59,43 @@ spec fn is_at<Item: Exact>(items: [Item], index: Int, item: Item) -> Bool {
   0 <= index < items.size and identical(items[index], item)
 }
 
-pub proof fn keeps_each_edge<Edge: Copy, Node: Copy>(
+// Any solution, whether plain, begun at a preferred start or planned, keeps a cover's promises.
+pub proof fn keeps_promises<Edge: Copy, Node: Copy>(
+  input: Input<Edge, Node>,
+  is_before: fn(Node, Node) -> Bool,
+  nodes: [Node],
+  graph: Graph,
+  solution: Solution,
+  shown: Cover<Edge, Node>,
+) {
+  require graph.kind == input.kind, graph.links.size == input.edges.size
+  require is_solution(graph, solution), shows_solution(input.edges, nodes, solution, shown)
+
+  // Under any order, only the check for jumps is needed to make the cover sound.
+  claim promises.has_each_edge_once(input, shown.trails)
+  claim if every node in nodes { is_end(input, node) } {
+    every trail in shown.trails { joints.is_made_of(input, trail) }
+  }
+
+  claim if is_renaming(input, is_before, nodes, graph) {
+    promises.is_sound(input, is_before, shown)
+  }
+
+  claim if is_renaming(input, is_before, nodes, graph) {
+    promises.is_best_and_explained(input, is_before, shown)
+  }
+
+  keeps_each_edge(input, nodes, graph, solution, shown)
+  if not is_renaming(input, is_before, nodes, graph) { return }
+
+  is_a_cover(input, is_before, nodes, graph, solution, shown)
+  has_the_fewest_trails(input, is_before, nodes, graph, solution, shown)
+  report.names_unbalanced(input, is_before, nodes, graph, solution, shown)
+  report.names_pieces(input, is_before, nodes, graph, solution, shown)
+  names.are_first(input, is_before, nodes, graph, solution, shown)
+}
+
+proof fn keeps_each_edge<Edge: Copy, Node: Copy>(
   input: Input<Edge, Node>,
   nodes: [Node],
   graph: Graph,
@@ -75,7 +114,7 @@ pub proof fn keeps_each_edge<Edge: Copy, Node: Copy>(
   }
 }
 
-pub proof fn is_a_cover<Edge: Copy, Node: Copy>(
+proof fn is_a_cover<Edge: Copy, Node: Copy>(
   input: Input<Edge, Node>,
   is_before: fn(Node, Node) -> Bool,
   nodes: [Node],
@@ -96,7 +135,7 @@ pub proof fn is_a_cover<Edge: Copy, Node: Copy>(
   keeps_each_edge(input, nodes, graph, solution, shown)
 }
 
-pub proof fn has_the_fewest_trails<Edge: Copy, Node: Copy>(
+proof fn has_the_fewest_trails<Edge: Copy, Node: Copy>(
   input: Input<Edge, Node>,
   is_before: fn(Node, Node) -> Bool,
   nodes: [Node],

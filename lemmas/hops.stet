@@ -67,7 +67,8 @@ proof fn first_name_is_shown<Edge: Copy, Node: Copy>(
   claim stands_for(nodes, graph, number_of(input, graph, node), node)
 }
 
-pub proof fn is_a_plan<Edge: Copy, Node: Copy>(
+// The pen hops among the caller's positions just as it does among the tour's points.
+pub proof fn are_alike<Edge: Copy, Node: Copy>(
   input: Input<Edge, Node>,
   is_before: fn(Node, Node) -> Bool,
   position: fn(Node) -> Position,
@@ -80,6 +81,7 @@ pub proof fn is_a_plan<Edge: Copy, Node: Copy>(
   shown: Cover<Edge, Node>,
 ) {
   spec routes = tour.solution.routes
+  spec trails = shown.trails
 
   require is_renaming(input, is_before, nodes, graph), is_solution(graph, tour.solution)
   require shows_solution(input.edges, nodes, tour.solution, shown)
@@ -87,48 +89,9 @@ pub proof fn is_a_plan<Edge: Copy, Node: Copy>(
   require rules.is_nearest_first(graph, points, pen, routes)
   require are_squared_hops(points, pen, routes, tour.squared_hops)
 
-  claim promises.is_cover(input, is_before, shown.trails)
-  claim promises.no_cover_has_fewer(input, is_before, shown.trails.size)
-  claim shown.is_circuit() == promises.has_circuit(input, is_before)
-  claim promises.names_unbalanced(input, is_before, shown.unbalanced)
-  claim promises.names_pieces(input, is_before, shown.pieces)
-  claim promises.uses_first_names(input, is_before, shown)
-  claim promises.is_nearest_first(input, is_before, position, home, shown.trails)
-  claim every turn, trail in shown.trails {
-    tour.squared_hops[turn] == promises.reach(position, home, shown.trails, turn, trail.start)
-  }
-
-  answer.is_a_cover(input, is_before, nodes, graph, tour.solution, shown)
-  answer.has_the_fewest_trails(input, is_before, nodes, graph, tour.solution, shown)
-  report.names_unbalanced(input, is_before, nodes, graph, tour.solution, shown)
-  report.names_pieces(input, is_before, nodes, graph, tour.solution, shown)
-  names.are_first(input, is_before, nodes, graph, tour.solution, shown)
-  hops_are_alike(input, is_before, position, home, nodes, graph, points, pen, routes, shown.trails)
-}
-
-proof fn hops_are_alike<Edge: Copy, Node: Copy>(
-  input: Input<Edge, Node>,
-  is_before: fn(Node, Node) -> Bool,
-  position: fn(Node) -> Position,
-  home: Position,
-  nodes: [Node],
-  graph: Graph,
-  points: [Point?],
-  pen: Point,
-  routes: [Route],
-  trails: [Trail<Edge, Node>],
-) {
-  require is_renaming(input, is_before, nodes, graph), trails.size == routes.size
-  require every at, route in routes {
-    rules.is_trail(graph, route) and shows_route(input.edges, nodes, route, trails[at])
-  }
-
-  require shows_points(position, nodes, graph, points), is_at(pen, home)
-  require rules.is_nearest_first(graph, points, pen, routes)
   claim promises.is_nearest_first(input, is_before, position, home, trails)
   claim every turn, trail in trails {
-    promises.reach(position, home, trails, turn, trail.start)
-      == rules.reach(points, pen, routes, turn, routes[turn].start)
+    tour.squared_hops[turn] == promises.reach(position, home, trails, turn, trail.start)
   }
 
   prove every at, route in routes {

@@ -85,23 +85,3 @@ proof fn begins_at_its_number<Edge: Copy, Node: Copy>(
     )
   }
 }
-
-pub proof fn keeps_promises<Edge: Copy, Node: Copy>(
-  input: Input<Edge, Node>,
-  is_before: fn(Node, Node) -> Bool,
-  nodes: [Node],
-  graph: Graph,
-  solution: Solution,
-  shown: Cover<Edge, Node>,
-) {
-  require is_renaming(input, is_before, nodes, graph), is_solution(graph, solution)
-  require shows_solution(input.edges, nodes, solution, shown)
-  claim promises.is_cover(input, is_before, shown.trails)
-  claim promises.is_best_and_explained(input, is_before, shown)
-
-  answer.is_a_cover(input, is_before, nodes, graph, solution, shown)
-  answer.has_the_fewest_trails(input, is_before, nodes, graph, solution, shown)
-  report.names_unbalanced(input, is_before, nodes, graph, solution, shown)
-  report.names_pieces(input, is_before, nodes, graph, solution, shown)
-  names.are_first(input, is_before, nodes, graph, solution, shown)
-}
