@@ -7,8 +7,9 @@
 pub module
 
 import ./core/graph { Graph, Link, Move, Route, edge_of, is_forward }
-import ./core/joints { refuse_jumps }
-import ./core/numbering { Numbering, checked_numbering, number_nodes, places_every_end }
+import ./core/lookup { number_for }
+import ./core/numbering { Numbering, number_nodes }
+import ./core/order { checked_numbering, places_every_end, refuse_jumps, refuse_order }
 import ./core/outset { solve_from }
 import ./core/promises { cover_in, input_of, is_less, is_on_sheet }
 import ./core/sheet { Point }
@@ -67,7 +68,7 @@ pub fn cover<Edge: Copy, Node: Copy>(
   // An order that misplaces an end among the nodes gets no answer, but a valid one isn't refused.
   spec named = number_nodes(edges, ends, is_before)
   claim places_every_end(input.ends, is_before, named.nodes, named.links)
-  claim if is_order { joints.refuse_order never called }
+  claim if is_order { refuse_order never called }
 
   // This lets `cover_from` prove that it gives the same cover when its start isn't used.
   spec plain = Graph { kind, node_count: named.nodes.size, links: named.links }
@@ -156,14 +157,13 @@ pub fn cover_from<Edge: Copy, Node: Copy>(
   // The order is checked as in `cover`.
   spec named = number_nodes(edges, ends, is_before)
   claim places_every_end(input.ends, is_before, named.nodes, named.links)
-  claim if is_order { joints.refuse_order never called }
+  claim if is_order { refuse_order never called }
 
-  numbering = checked_numbering(edges, ends, is_before)
+  Numbering { nodes, links, mentions } = checked_numbering(edges, ends, is_before)
 
-  // So `number_for` never refuses this.
-  prove numbering.mentions.size == 2 * numbering.links.size
-  number = numbering.number_for(start, is_before)
-  Numbering { nodes, links, mentions } = take numbering
+  // So `number_for` never refuses these.
+  prove mentions.size == 2 * links.size
+  number = number_for(nodes, links, mentions, start, is_before)
   numbered = Graph { kind, node_count: nodes.size, links }
   outset = solve_from(numbered, number)
   found = cover_of(edges, nodes, outset.solution)
@@ -286,7 +286,7 @@ pub fn plan<Edge: Copy, Node: Copy, Name: Owned>(
   // The order is checked as in `cover`.
   spec named = number_nodes(edges, ends, is_before)
   claim places_every_end(input.ends, is_before, named.nodes, named.links)
-  claim if is_order { joints.refuse_order never called }
+  claim if is_order { refuse_order never called }
 
   // The pen never hops to a place when a trail not yet drawn could begin at a nearer one.
   claim if succeeds and is_order {

@@ -1,7 +1,7 @@
 // Generic code is only proved for the types that it's given. These calls have the claims of covers
 // and plans proved for the kinds of node that callers use, with any `ends`, order and `position`.
 // This file has no `pub module` line, so callers can't import it.
-import ./core/joints
+import ./core/order { refuse_order }
 import ./core/promises
 import ./euler { Cover, CoverFrom, Kind, OutOfRange, Plan, Position, UnknownNode }
 
@@ -144,8 +144,8 @@ pub fn compared_pairs_return(edges: [(Int, Int)], kind: Kind) -> Cover<(Int, Int
   claim terminates
 
   // Together these say that it never panics. The second follows from what `cover` claims.
-  claim never panics except [joints.refuse_order]
-  claim joints.refuse_order never called
+  claim never panics except [refuse_order]
+  claim refuse_order never called
 
   // This order is valid, so `cover` doesn't refuse it.
   prove is_strict_weak_order(promises.input_of(edges, kind, edge => edge).ends, (a, b) => a < b)

@@ -1,6 +1,6 @@
 // Gives numbers to nodes that can only be compared.
 import ./graph { Link }
-import ./joints { is_same, refuse_order }
+import ./order
 import ./promises { all_ends }
 
 // `nodes` has each different node once, in order, and a node's number is its index there.
@@ -9,30 +9,6 @@ pub data Numbering<Node> { nodes: List<Node>, links: List<Link>, mentions: List<
 
 // One end of an edge. The ends of edge e have the positions 2 * e and 2 * e + 1.
 type End<Node> { node: Node, position: Size }
-
-// Numbers the nodes, and panics if the order misplaces an end among them.
-pub fn checked_numbering<Edge, Node: Copy>(
-  edges: [Edge],
-  ends: fn(Edge) -> (Node, Node),
-  is_before: fn(Node, Node) -> Bool,
-) -> Numbering<Node> {
-  spec given = all_ends(edges, ends)
-  spec is_order = is_strict_weak_order(given, is_before)
-  claim identical(result, number_nodes(edges, ends, is_before))
-  claim places_every_end(given, is_before, result.nodes, result.links)
-
-  numbering = number_nodes(edges, ends, is_before)
-  prove if is_order {
-    places_every_end(given, is_before, numbering.nodes, numbering.links)
-  }
-
-  is_sound = numbering.has_ends_in_place(is_before)
-
-  // A valid order is never refused.
-  prove if is_order { is_sound }
-  if not is_sound { refuse_order() }
-  numbering
-}
 
 // Sorts the edges' ends, and gives one number to each run that `is_before` can't tell apart.
 pub fn number_nodes<Edge, Node: Copy>(
@@ -51,12 +27,8 @@ pub fn number_nodes<Edge, Node: Copy>(
 
   // No node has two numbers, and each end has the number of a node that's the same as it.
   claim result.links.size == edges.size
-  claim if is_order { is_in_order(result.nodes, is_before) }
   claim if is_order {
-    every index, link in result.links {
-      stands_for(result.nodes, link.from, given[2 * index], is_before)
-        and stands_for(result.nodes, link.to, given[2 * index + 1], is_before)
-    }
+    is_sorted_numbering(given, is_before, result.nodes, result.links)
   }
 
   // The numbers compare as the ends do, and each stands for the first end that has it.
@@ -68,9 +40,7 @@ pub fn number_nodes<Edge, Node: Copy>(
     invariant every at, end in sorted { identical(end.node, given[at]) }
 
     (from, to) = ends(edge)
-
-    // With <= or ==, edges that meet would silently be taken to have different nodes.
-    if is_before(from, from) { panic("is_before has to be a strict order, such as <") }
+    order.refuse_unless_strict(from, is_before)
     sorted.push(End { node: from, position: 2 * index })
     sorted.push(End { node: to, position: 2 * index + 1 })
   }
@@ -162,82 +132,6 @@ pub fn number_nodes<Edge, Node: Copy>(
   Numbering { nodes, links, mentions }
 }
 
-// A sort takes its order on trust, so a faulty one can merge two nodes or split one. Noticing every
-// fault would take quadratic time, so this just compares each end with the three nodes around it.
-fn Numbering.has_ends_in_place<Node: Copy>(self, is_before: fn(Node, Node) -> Bool) -> Bool {
-  claim if @mentions.size == 2 * @links.size {
-    result == places_every_end(@mentions, is_before, @nodes, @links)
-  }
-
-  for index, link in @links {
-    invariant every position in 0..2 * index {
-      position < @mentions.size
-        and has_place(@nodes, number_at(@links, position), @mentions[position], is_before)
-    }
-
-    if not is_in_place(@nodes, link.from, @mentions[2 * index], is_before) { return false }
-    if not is_in_place(@nodes, link.to, @mentions[2 * index + 1], is_before) { return false }
-  }
-
-  true
-}
-
-fn is_in_place<Node: Copy>(
-  nodes: [Node],
-  own: Size,
-  end: Node,
-  is_before: fn(Node, Node) -> Bool,
-) -> Bool {
-  claim result == has_place(nodes, own, end, is_before)
-
-  is_same(end, nodes[own], is_before)
-    and (own == 0 or is_only_before(nodes[own - 1], end, is_before))
-    and (own + 1 == nodes.size or is_only_before(end, nodes[own + 1], is_before))
-}
-
-fn is_only_before<Node>(a: Node, b: Node, is_before: fn(Node, Node) -> Bool) -> Bool {
-  is_before(a, b) and not is_before(b, a)
-}
-
-// The number of the one node that's the same as `wanted`. It's none if a faulty order matches
-// several nodes, as < does a NaN, or only some of one node's mentions.
-pub fn Numbering.number_for<Node: Copy>(
-  self,
-  wanted: Node,
-  is_before: fn(Node, Node) -> Bool,
-) -> Size? {
-  require @mentions.size == 2 * @links.size
-
-  // Whatever the order, nothing that has this number can be told from `wanted`.
-  claim if result is some(found) {
-    only_stands_for(@mentions, is_before, @nodes, @links, found, wanted)
-  }
-
-  // A valid order finds the number if there is one.
-  claim if is_strict_weak_order(@mentions + [wanted], is_before)
-      and is_sorted_numbering(@mentions, is_before, @nodes, @links) {
-    misses_no_end(@mentions, is_before, @links, result, wanted)
-  }
-
-  number = @nodes.partition_point(node => is_before(node, wanted))
-  if @nodes.partition_point(node => not is_before(wanted, node)) != number + 1 { return none }
-
-  // A trail could set out along any of the node's edges.
-  for index, link in @links {
-    invariant every position in 0..2 * index {
-      number_at(@links, position) != number
-        or promises.is_same(@mentions[position], wanted, is_before)
-    }
-
-    if link.from == number and not is_same(@mentions[2 * index], wanted, is_before) { return none }
-    if link.to == number and not is_same(@mentions[2 * index + 1], wanted, is_before) {
-      return none
-    }
-  }
-
-  number
-}
-
 // The claims above are written in terms of these definitions, which are never compiled.
 
 // The number that an end has been given, or -1 if there's no such position.
@@ -282,61 +176,8 @@ pub spec fn is_named_by<Node: Exact>(
   }
 }
 
-// Whether each end is the same as its own node, after the node just below and before the node just
-// above, and isn't the other way round with either.
-pub spec fn places_every_end<Node: Exact>(
-  given: [Node],
-  is_before: fn(Node, Node) -> Bool,
-  nodes: [Node],
-  links: [Link],
-) -> Bool {
-  every position, end in given { has_place(nodes, number_at(links, position), end, is_before) }
-}
-
-spec fn has_place<Node: Exact>(
-  nodes: [Node],
-  own: Int,
-  end: Node,
-  is_before: fn(Node, Node) -> Bool,
-) -> Bool {
-  0 <= own < nodes.size and every number, node in nodes {
-    if own - 1 <= number <= own + 1 {
-      is_before(end, node) == (own < number) and is_before(node, end) == (number < own)
-    }
-  }
-}
-
-// Whether a number's node, and each end that has that number, is the same as `wanted`.
-pub spec fn only_stands_for<Node: Copy>(
-  given: [Node],
-  is_before: fn(Node, Node) -> Bool,
-  nodes: [Node],
-  links: [Link],
-  number: Size,
-  wanted: Node,
-) -> Bool {
-  stands_for(nodes, number, wanted, is_before) and every position, end in given {
-    if number_at(links, position) == number { promises.is_same(end, wanted, is_before) }
-  }
-}
-
-// Whether each end that's the same as `wanted` has this number, so that with none, no end is.
-pub spec fn misses_no_end<Node: Copy>(
-  given: [Node],
-  is_before: fn(Node, Node) -> Bool,
-  links: [Link],
-  number: Size?,
-  wanted: Node,
-) -> Bool {
-  every position, end in given {
-    if promises.is_same(end, wanted, is_before) {
-      number is some(found) and found == number_at(links, position)
-    }
-  }
-}
-
 // Whether the nodes are ends, in order, and each end has the number of one that's the same as it.
-spec fn is_sorted_numbering<Node: Exact>(
+pub spec fn is_sorted_numbering<Node: Exact>(
   given: [Node],
   is_before: fn(Node, Node) -> Bool,
   nodes: [Node],
@@ -358,7 +199,7 @@ spec fn is_in_order<Node: Exact>(nodes: [Node], is_before: fn(Node, Node) -> Boo
   }
 }
 
-spec fn stands_for<Node: Exact>(
+pub spec fn stands_for<Node: Exact>(
   nodes: [Node],
   number: Size,
   node: Node,
@@ -373,16 +214,8 @@ proof fn ordered_nodes_compare_alike<Node: Exact>(
   nodes: [Node],
   links: [Link],
 ) {
-  require is_strict_weak_order(given, is_before), is_in_order(nodes, is_before)
-  require every node in nodes {
-    any each in given { identical(each, node) }
-  }
-
-  require every position, node in given {
-    Size.of(number_at(links, position)) is some(number)
-      and stands_for(nodes, number, node, is_before)
-  }
-
+  require is_strict_weak_order(given, is_before)
+  require is_sorted_numbering(given, is_before, nodes, links)
   claim compares_alike(given, is_before, links)
 
   prove every one, a in given {

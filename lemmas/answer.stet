@@ -1,7 +1,7 @@
 // What's true of a numbered graph's solution is true of it in the caller's own edges and nodes.
 import ../core/graph { Graph, Route }
-import ../core/joints
 import ../core/numbering { is_named_by }
+import ../core/order
 import ../core/promises { Input, is_end, is_step }
 import ../core/rules { head, tail }
 import ../core/solution { Solution, is_solution }
@@ -74,7 +74,7 @@ pub proof fn keeps_promises<Edge: Copy, Node: Copy>(
   // Under any order, only the check for jumps is needed to make the cover sound.
   claim promises.has_each_edge_once(input, shown.trails)
   claim if every node in nodes { is_end(input, node) } {
-    every trail in shown.trails { joints.is_made_of(input, trail) }
+    every trail in shown.trails { order.is_made_of(input, trail) }
   }
 
   claim if is_renaming(input, is_before, nodes, graph) {

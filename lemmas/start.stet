@@ -1,5 +1,6 @@
 // A numbered graph's routes set out from a number just as the caller's trails do from its node.
 import ../core/graph { Graph, Route }
+import ../core/lookup
 import ../core/numbering { is_named_by }
 import ../core/outset { Outset, sets_out }
 import ../core/promises { Input }
@@ -25,7 +26,7 @@ pub proof fn is_begun_at<Edge: Copy, Node: Copy>(
   require shows_solution(input.edges, nodes, outset.solution, shown)
   require sets_out(graph, number, outset)
   require if number is some(found) and found < nodes.size {
-    numbering.only_stands_for(input.ends, is_before, nodes, graph.links, found, start)
+    lookup.only_stands_for(input.ends, is_before, nodes, graph.links, found, start)
   }
 
   claim if outset.is_start_used { promises.begins_at(input, is_before, shown.trails, start) }
@@ -44,7 +45,7 @@ pub proof fn is_not_passed_over<Edge: Copy, Node: Copy>(
   require is_renaming(input, is_before, nodes, graph), is_solution(graph, outset.solution)
   require shows_solution(input.edges, nodes, outset.solution, shown)
   require sets_out(graph, number, outset)
-  require numbering.misses_no_end(input.ends, is_before, graph.links, number, start)
+  require lookup.misses_no_end(input.ends, is_before, graph.links, number, start)
   claim outset.is_start_used or promises.none_may_begin(input, is_before, shown.trails, start)
 
   routes = outset.solution.routes
@@ -69,7 +70,7 @@ proof fn begins_at_its_number<Edge: Copy, Node: Copy>(
 ) {
   require is_renaming(input, is_before, nodes, graph), rules.is_trail(graph, route)
   require shows_route(input.edges, nodes, route, trail)
-  require numbering.misses_no_end(input.ends, is_before, graph.links, number, start)
+  require lookup.misses_no_end(input.ends, is_before, graph.links, number, start)
   require promises.may_begin(input, is_before, trail, start)
   claim number is some(found) and rules.may_begin(graph, route, found)
 
