@@ -1,15 +1,9 @@
 // Limits on how near some entrances are to the pen, for where an upright rectangle says too little.
 import ./band { Band, is_within }
+import ./clearing { Clearing, clearing_of, is_outside, no_clearing }
 import ./entrances { Entrance }
 import ./fitting { Fit }
 import ./sheet { Area, Point, is_inside, separation, squared_distance }
-
-// A circle with no entrance inside it. A tree keeps one around the pen as it was at the last
-// search. An area's corners stick out toward the pen, so by areas alone, a pen that keeps coming
-// back to about the same place would look again at all that's nearly the nearest.
-pub data Clearing { center: Point, squared_radius: Int }
-
-pub const no_clearing = Clearing { center: Point { x: 0, y: 0 }, squared_radius: 0 }
 
 // What's known of entrances that lie along a slant or a curve, whose area is mostly empty.
 pub type Strip {
@@ -91,26 +85,7 @@ fn band_of(entrances: [Entrance], normal: Point) -> Band {
   band
 }
 
-fn clearing_of(entrances: [Entrance], center: Point) -> Clearing {
-  claim is_clear(entrances, result)
-
-  var squared_radius = Int.max_value()
-  for entrance in entrances {
-    squared_radius = min(squared_radius, squared_distance(center, entrance.point))
-  }
-
-  Clearing { center, squared_radius }
-}
-
 // The claims are written in terms of these definitions, which are never compiled.
-
-pub spec fn is_clear(entrances: [Entrance], clearing: Clearing) -> Bool {
-  every entrance in entrances { is_outside(entrance.point, clearing) }
-}
-
-pub spec fn is_outside(point: Point, clearing: Clearing) -> Bool {
-  separation(clearing.center, point) >= clearing.squared_radius
-}
 
 pub spec fn is_along(entrances: [Entrance], strip: Strip) -> Bool {
   every entrance in entrances { is_in(entrance.point, strip) }

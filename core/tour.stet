@@ -1,6 +1,6 @@
 // Puts a cover's routes in the order that a pen draws them, and begins each where it's nearest.
 import ../lemmas/turns { is_greedy_so_far, is_split }
-import ./entrances { Entrance, Hop, Tree, is_floor }
+import ./entrances { Entrance, Hop, is_floor }
 import ./graph { Graph, Route }
 import ./restart { begun_at, is_offset, node_at }
 import ./rules {
@@ -8,6 +8,7 @@ import ./rules {
 }
 import ./sheet { Point }
 import ./solution { Solution, is_solution, solve }
+import ./tree { Tree }
 
 // A solution with its routes as they're drawn, and the square of the length of the hop before each.
 pub data Tour { solution: Solution, squared_hops: List<Int> }
