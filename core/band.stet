@@ -9,7 +9,8 @@ const max_level = 2_000_000_000_000_000_000
 
 type Level = Int where -max_level <= it <= max_level
 
-// Any normal gives true bounds, but they're only tight if its larger coordinate is `unit`.
+// Any normal gives true bounds, but they're only tight if its larger coordinate is `unit`. That's
+// the largest power of two that's a Coordinate, so slopes are precise and a shift can divide by it.
 const unit_bits = 29
 const unit = 1 << unit_bits
 
@@ -68,6 +69,10 @@ pub fn Band.least_change(self, area: Area, from: Point, to: Point) -> i128 {
   least = least_product(across, @low, @high)
     + least_product(unit * back_x - across * @normal.x, area.low.x, area.high.x)
     + least_product(unit * back_y - across * @normal.y, area.low.y, area.high.y)
+
+  // The part of the change that depends on the point is twice its dot product with the move back,
+  // and `least` is a limit on `unit` times that product. So the shift divides by `unit` and doubles
+  // in one step. It rounds down, so the result is still a limit.
   (least >> (unit_bits - 1)) + (level(to, to) - level(from, from))
 }
 

@@ -5,6 +5,25 @@ import ./sheet { Coordinate, Point, squared_distance }
 // The normal of a narrow band that the points lie in, and the center of a narrow ring, if any.
 pub data Fit { normal: Point? = none, center: Point? = none }
 
+// These four are rules of thumb. They only affect a plan's time, and the drawings in bench/ took
+// about as long when they were changed by a factor of two or four.
+
+// A band has to be this many times as long as it's wide, or it says little that an area doesn't.
+const min_band_ratio = 4.0
+
+// A ring has to be slimmer, since its center is chosen to suit the sample, and some wide ring fits
+// nearly any points.
+const min_ring_ratio = 16.0
+
+// Rounding bends a straight line a little, so a new center is only believed if its ring is this
+// many times narrower than the band.
+const min_gain_over_band = 4.0
+
+// A part's own guess replaces the larger set's only if it's this many times narrower. The larger
+// set's is less affected by rounding, and neighbors that share a guess can join their limits
+// exactly.
+const min_gain_over_inherited = 2.0
+
 // Fits a sample of some points, given the fit of a larger set that they're part of.
 pub fn Fit.refined(self, sample: [Point]) -> Fit {
   some_point = sample.first() else return Fit {}
@@ -16,23 +35,23 @@ pub fn Fit.refined(self, sample: [Point]) -> Fit {
   (center, ring) = narrower(@center, own_center, each => ring_width(sample, each))
 
   // A short arc is as good as straight, but it's still worth knowing the center of its circle.
-  is_round = 16.0 * ring < length and (center == @center or 4.0 * ring < band)
+  is_round =
+    min_ring_ratio * ring < length and (center == @center or min_gain_over_band * ring < band)
 
   // A few crowded points needn't look like a line. But they keep the larger set's normal, or its
   // band couldn't shrink as they're drawn.
   Fit {
-    normal: if 4.0 * band < length { normal } else { @normal },
+    normal: if min_band_ratio * band < length { normal } else { @normal },
     center: if is_round { center } else { none },
   }
 }
 
-// Chooses between two guesses, and gives the width of the one that's chosen. The larger set's is
-// kept unless it's clearly worse. It's less affected by rounding, and neighbors that share a guess
-// can join their bounds exactly.
+// Chooses between two guesses, and gives the width of the one that's chosen. Rounding can hide a
+// width of 1, so that's added to the part's own.
 fn narrower(inherited: Point?, own: Point?, width_of: fn(Point) -> F64) -> (Point?, F64) {
   inherited_width = inherited.map(width_of) else F64.infinity()
   own_width = own.map(width_of) else F64.infinity()
-  if 2.0 * (own_width + 1.0) < inherited_width {
+  if min_gain_over_inherited * (own_width + 1.0) < inherited_width {
     (own, own_width)
   } else {
     (inherited, inherited_width)

@@ -1,4 +1,31 @@
 // What a search knows of a part of the tree without looking inside.
+//
+// Each of five limits gives a distance from the pen that no entrance in the part is nearer than. A
+// search takes the greatest, and skips the part if that can't beat its best hop. So the limits only
+// affect how long a plan takes. The drawings that are named here are in bench/drawings.stet.
+//
+// Every part has these two:
+//
+// 1. The area is an upright rectangle around the entrances. It's enough while the pen stays among
+//    them, as in `rows` or `scattered_dashes`.
+// 2. The clearing is the empty circle that the last search of the part found around the pen. From
+//    far away, an area's corners stick out toward the pen, and many parts look nearer than they
+//    are. The clearing rules those out if the pen comes back to about the same place, as in
+//    `wheel`, `between_clusters` or `gear`.
+//
+// A part whose entrances lie along a slant or a curve also has a strip, which holds three more:
+//
+// 3. The band is two parallel lines around the entrances. It's far tighter than the area, wherever
+//    the pen comes from, as `feather`, `seesaw` and `crowded_slant` need.
+// 4. The opposite clearing is the last one on the other side of the band. It serves a pen that
+//    returns to each side in turn, as in an `any_slant` whose lines end at a few spots.
+// 5. The hub is a clearing around the center of a circle that the entrances lie along. From near
+//    there they're all about as far, and a clearing around where the pen last was is too lopsided
+//    to tell them apart, as in `iris`.
+//
+// The area, band and hub are worked out when the tree is built, from the line and circle that
+// fitting.stet guesses, and they shrink as entrances are dropped. The two clearings begin with no
+// radius, and are left by searches.
 import ./clearing { Clearing, is_outside, no_clearing }
 import ./entrances { Entrance, Hop, is_better, is_floor }
 import ./fitting { Fit }
@@ -53,14 +80,21 @@ internal inline fn Limits.least_possible(
   rough
 }
 
-// A strip takes time to use and to keep tight. It adds little if the pen is near the area for its
-// size. The same goes if the pen has moved less than that size, unless it's near the hub.
+// Whether the strip is worth the time that it takes to ask it and to keep it tight. That's only
+// when both the area and the clearing are poor limits for a pen at this point.
 pub fn Limits.needs_strip(self, pen: Point) -> Bool {
   Bounds { area, .. } = @bounds else return false
-  squared_size = squared_distance(area.low, area.high)
+  squared_diagonal = squared_distance(area.low, area.high)
   squared_move = squared_distance(@clearing.center, pen)
-  if squared_distance(pen, area.nearest_to(pen)) <= squared_size { return false }
-  squared_move > squared_size or (@strip is some(strip) and strip.has_hub_near(pen, squared_move))
+
+  // The area is good enough for a pen that's within one diagonal of it.
+  if squared_distance(pen, area.nearest_to(pen)) <= squared_diagonal { return false }
+
+  // The clearing is good enough if the pen has moved no more than a diagonal since it was made, as
+  // in `ellipse`. But near a hub, as in `iris`, even a short move changes which entrance is
+  // nearest.
+  squared_move > squared_diagonal
+    or (@strip is some(strip) and strip.has_hub_near(pen, squared_move))
 }
 
 // Shrinks to the entrances that a leaf has left.

@@ -1,4 +1,5 @@
 // Limits on how near some entrances are to the pen, for where an upright rectangle says too little.
+// limits.stet says what the band, the opposite clearing and the hub are each for.
 import ./band { Band, is_within }
 import ./clearing { Clearing, clearing_of, is_outside, no_clearing }
 import ./entrances { Entrance }
@@ -6,15 +7,7 @@ import ./fitting { Fit }
 import ./sheet { Area, Point, is_inside, separation, squared_distance }
 
 // What's known of entrances that lie along a slant or a curve, whose area is mostly empty.
-pub type Strip {
-  band: Band,
-  // The last clearing on the other side of the band from the tree's own, for a pen that goes from
-  // side to side.
-  opposite: Clearing,
-  // If the entrances lie along a circle, this is around its center. From near there they're all
-  // about as far, and a clearing around where the pen last was is too lopsided to tell them apart.
-  hub: Clearing?,
-}
+pub type Strip { band: Band, opposite: Clearing, hub: Clearing? }
 
 pub fn Strip.of(entrances: [Entrance], fit: Fit) -> Strip? {
   claim never panics

@@ -15,6 +15,8 @@ type Content = leaf(List<Entrance>) | fork(Tree, Tree)
 // Reading a leaf from end to end is cheaper than fetching the nodes of a deeper tree.
 const leaf_size = 64
 
+// Every part of the tree is fitted, so it's done from a few of its entrances. Three of them fix a
+// line or a circle, and the rest are enough to show how wide it is.
 const sample_size = 16
 
 // Reorders the entrances as it goes. It halves them at each level, so the recursion is shallow.
