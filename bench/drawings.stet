@@ -1,9 +1,7 @@
 // Drawings of any size, in shapes that punish a search for the nearest trail.
 import math { tau }
 import random { Rng }
-
-pub type Point = (Int, Int)
-pub type Line = (Point, Point)
+import ../helpers/points { Line, Point }
 
 const limit = 1_000_000_000
 

@@ -1,8 +1,10 @@
 // Plans large drawings within a limit on CPU time, checks each plan, and prints the times. The
 // arguments name the drawings, and with none it plans them all.
-import euler { Kind, Plan, Position, Trail }
+import euler { Kind, Plan, Trail }
 import tasks
-import ./drawings { Drawing, Line, Point }
+import ../helpers/points { Line, Point, at, squared_hop }
+import ../helpers/walk
+import ./drawings { Drawing }
 
 type Problem = wrong_plan(Drawing) | stopped(Drawing, tasks.StopReport) | usage
 
@@ -32,10 +34,6 @@ table cpu_limit(drawing: Drawing) -> Duration {
   else                      => 25s
 }
 
-fn at(point: Point) -> Position { Position { x: point.0, y: point.1 } }
-
-fn squared_hop(from: Point, to: Point) -> Int { (to.0 - from.0).pow(2) + (to.1 - from.1).pow(2) }
-
 fn may_begin_within(trail: Trail<Line, Point>, kind: Kind, pen: Point, squared: Int) -> Bool {
   if trail.is_closed {
     return trail.steps.any(
@@ -49,7 +47,8 @@ fn may_begin_within(trail: Trail<Line, Point>, kind: Kind, pen: Point, squared: 
 
 // Checks every step and the length of every hop, and that a sample of the hops are the shortest.
 fn is_right(lines: [Line], kind: Kind, found: Plan<Line, Point>) -> Bool {
-  var is_seen = List.filled(lines.size, false), pen = home
+  if walk.first_fault(lines, kind, found.trails, (a, b) => a == b) is not none { return false }
+  var pen = home
   for index, trail in found.trails {
     squared = squared_hop(pen, trail.start)
     if found.hops[index] != F64(squared).sqrt() { return false }
@@ -58,18 +57,10 @@ fn is_right(lines: [Line], kind: Kind, found: Plan<Line, Point>) -> Bool {
       return false
     }
 
-    pen = trail.start
-    for step in trail.steps {
-      (first, second) = lines[step.index]
-      (from, to) = if step.direction is :forward { (first, second) } else { (second, first) }
-      is_wrong_way = kind is :directed and step.direction is :backward
-      if is_seen[step.index] or from != pen or is_wrong_way { return false }
-      is_seen[step.index] = true
-      pen = to
-    }
+    pen = trail.end
   }
 
-  not is_seen.has(false)
+  true
 }
 
 // Whether the pen goes right along the first of a thousand rows, left along the next, and so on.

@@ -1,8 +1,7 @@
 // Graphs of any size, in shapes that punish recursion or repeated work.
 import euler { Kind }
 import random
-
-pub type Pair = (Int, Int)
+import ../helpers/walk { Pair }
 
 pub type Shape =
   // One trail that's far too long for recursion.

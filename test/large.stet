@@ -2,7 +2,8 @@
 // graph has a million edges, unless an argument gives another number.
 import euler { Cover, CoverFrom, Kind }
 import tasks
-import ../bench/shapes { Pair, Sample, Shape }
+import ../bench/shapes { Sample, Shape }
+import ../helpers/walk { Pair }
 
 // How many trails, unbalanced nodes and pieces a cover has.
 type Counts = (Int, Int, Int)
@@ -37,21 +38,9 @@ fn counts_by_degrees(sample: Sample, kind: Kind) -> Counts {
 }
 
 fn is_right(sample: Sample, kind: Kind, expected: Counts, found: Cover<Pair, Int>) -> Bool {
-  var is_seen = List.filled(sample.edges.size, false)
-  for trail in found.trails {
-    var at = trail.start
-    for step in trail.steps {
-      (first, second) = sample.edges[step.index]
-      (from, to) = if step.direction is :forward { (first, second) } else { (second, first) }
-      is_wrong_way = kind is :directed and step.direction is :backward
-      if is_seen[step.index] or from != at or is_wrong_way { return false }
-      is_seen[step.index] = true
-      at = to
-    }
-  }
-
   counts: Counts = (found.trails.size, found.unbalanced.size, found.pieces.size)
-  not is_seen.has(false) and counts == expected
+  walk.first_fault(sample.edges, kind, found.trails, (a, b) => a == b) is none
+    and counts == expected
 }
 
 type Call = numbered | compared | numbered_from | compared_from

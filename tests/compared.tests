@@ -1,7 +1,8 @@
 import euler { Cover, Kind }
 import sim
 import tasks
-import ./model { Pair }
+import ../helpers/walk { Pair }
+import ./model
 
 fn cover(edges: [Pair], kind: Kind) -> Cover<Pair, Int> {
   euler.cover(edges, kind, edge => edge, (a, b) => a < b)

@@ -3,6 +3,7 @@ import euler { Kind, Position, Trail }
 import sim
 import tasks
 import ../core/numbering { Numbering, number_nodes }
+import ../helpers/walk
 
 type Point = (F64, F64)
 type Stroke = (Point, Point)
@@ -192,21 +193,7 @@ fn expect_no_jump<Node: Copy + Owned>(
   }
 
   expect not misplaces_an_end(edges, is_before)
-  indexes = trails.flat_map(trail => trail.steps.map(step => step.index))
-  expect indexes.sorted() == List<Size>.filled_by(edges.size, index => index)
-  for trail in trails {
-    var at = trail.start
-    for step in trail.steps {
-      expect kind is :undirected or step.direction is :forward
-      (first, second) = edges[step.index]
-      (from, to) = if step.direction is :forward { (first, second) } else { (second, first) }
-      expect is_same(at, from, is_before)
-      at = to
-    }
-
-    expect is_same(at, trail.end, is_before)
-    expect trail.is_closed == is_same(trail.start, trail.end, is_before)
-  }
+  expect walk.first_fault(edges, kind, trails, (a, b) => is_same(a, b, is_before)) == none
 }
 
 // Ways that a caller might order points. Only the first is valid, and only without NaN.

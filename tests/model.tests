@@ -1,29 +1,16 @@
 // Slow, plain answers from the words of SPEC.md. Nothing here calls the package's functions.
 import euler { Kind, Trail }
+import ../helpers/walk { Pair }
 
-pub type Pair = (Int, Int)
-
-// Checks that every edge appears exactly once, and that each step starts where the last one ended.
+// Checks that the trails cover the edges, that each step has its edge, and that loops are forward.
 pub fn expect_valid(edges: [Pair], kind: Kind, trails: [Trail<Pair, Int>]) {
-  var times_seen = List<Int>.filled(edges.size, 0)
+  expect walk.first_fault(edges, kind, trails, (a, b) => a == b) == none
   for trail in trails {
-    expect not trail.steps.is_empty()
-    var at = trail.start
     for step in trail.steps {
       expect step.edge == edges[step.index]
-      times_seen[step.index] += 1
-      (first, second) = step.edge
-      if kind is :directed or first == second { expect step.direction == :forward }
-      (from, to) = if step.direction is :forward { (first, second) } else { (second, first) }
-      expect from == at
-      at = to
+      if step.edge.0 == step.edge.1 { expect step.direction == :forward }
     }
-
-    expect at == trail.end
-    expect trail.is_closed == (trail.start == trail.end)
   }
-
-  expect times_seen.all(times => times == 1)
 }
 
 // The fewest trails in any cover. It searches every order and direction of the edges, and knows

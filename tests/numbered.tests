@@ -1,6 +1,7 @@
 import euler { Cover, Kind, UnknownNode }
 import random
-import ./model { Pair }
+import ../helpers/walk { Pair }
+import ./model
 
 // With few nodes, generated edges often meet, repeat and loop.
 const node_count = 7

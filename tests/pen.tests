@@ -1,7 +1,8 @@
 // A slow, plain plan from the words of the ticket. It's given the plain cover, and calls none of
 // the package's functions.
-import euler { Cover, Kind, Plan, Position, Step, Trail }
-import ./model { Pair }
+import euler { Cover, Kind, Plan, Step, Trail }
+import ../helpers/points { Point, squared_hop }
+import ../helpers/walk { Pair }
 
 type Stroke = Trail<Pair, Int>
 
@@ -9,8 +10,8 @@ type Stroke = Trail<Pair, Int>
 pub fn expect_nearest_first(
   plain: Cover<Pair, Int>,
   kind: Kind,
-  positions: [Position],
-  home: Position,
+  positions: [Point],
+  home: Point,
   found: Plan<Pair, Int>,
 ) {
   var left = copy plain.trails, pen = home, trails = List<Stroke>(), hops = List<F64>()
@@ -35,10 +36,6 @@ pub fn expect_nearest_first(
   expect found.hops == hops and found.total == hops.sum()
   expect found.unbalanced == plain.unbalanced and found.pieces == plain.pieces
   expect found.is_circuit() == (plain.trails.size == 1 and plain.trails[0].is_closed)
-}
-
-fn squared_hop(from: Position, to: Position) -> Int {
-  (to.x - from.x).pow(2) + (to.y - from.y).pow(2)
 }
 
 // These are in the order that the plain cover reaches their starts.

@@ -1,13 +1,9 @@
 import euler { Direction, Kind, Plan, Position }
 import random
-import ./model { Pair }
+import ../helpers/points { Line, Point, at }
+import ../helpers/walk { Pair }
 
 // Nodes are points, ordered by x and then y, and each is its own position.
-type Point = (Int, Int)
-type Line = (Point, Point)
-
-fn at(point: Point) -> Position { Position { x: point.0, y: point.1 } }
-
 fn plan(lines: [Line], kind: Kind, home: Point = (0, 0)) -> Plan<Line, Point> {
   euler.plan(lines, kind, line => line, (a, b) => a < b, at, at(home))
 }

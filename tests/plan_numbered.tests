@@ -1,30 +1,37 @@
-import euler { Kind, OutOfRange, Plan, Position, UnknownNode }
+import euler { Kind, OutOfRange, Plan, UnknownNode }
 import random
-import ../bench/drawings { Drawing, Line }
-import ./model { Pair }
+import ../bench/drawings { Drawing }
+import ../helpers/points { Line, Point, at }
+import ../helpers/walk { Pair }
+import ./model
 import ./pen
 
 const limit = 1_000_000_000
-const origin = Position { x: 0, y: 0 }
+const origin: Point = (0, 0)
 
-fn at(x: Int, y: Int) -> Position { Position { x, y } }
-
-fn plan(edges: [Pair], kind: Kind, positions: [Position], home: Position) -> Plan<Pair, Int> {
-  euler.plan_numbered(edges, kind, positions.size, edge => edge, node => positions[node], home)
+fn plan(edges: [Pair], kind: Kind, positions: [Point], home: Point) -> Plan<Pair, Int> {
+  euler.plan_numbered(
+    edges,
+    kind,
+    positions.size,
+    edge => edge,
+    node => at(positions[node]),
+    at(home),
+  )
 }
 
 fn ends_of(found: Plan<Pair, Int>) -> List<Pair> {
   found.trails.map(trail => (trail.start, trail.end))
 }
 
-fn expect_same_as_model(edges: [Pair], kind: Kind, positions: [Position], home: Position) {
+fn expect_same_as_model(edges: [Pair], kind: Kind, positions: [Point], home: Point) {
   found = plan(edges, kind, positions, home)
   model.expect_valid(edges, kind, found.trails)
   plain = euler.cover_numbered(edges, kind, positions.size, edge => edge)
   pen.expect_nearest_first(plain, kind, positions, home, found)
 }
 
-const five_nodes: List<Position> = [at(0, 0), at(6, 0), at(9, 0), at(6, 0), at(limit + 1, 0)]
+const five_nodes: List<Point> = [(0, 0), (6, 0), (9, 0), (6, 0), (limit + 1, 0)]
 
 test "nodes that share a position keep their trails separate" {
   found = plan([(0, 1), (2, 3)], :undirected, five_nodes, origin)
@@ -33,7 +40,7 @@ test "nodes that share a position keep their trails separate" {
 
 test "an unknown node is reported first, then the home, and then a node's position" {
   edges: List<Pair> = [(0, 1), (2, 3), (3, 4)]
-  far_home = at(0, -limit - 1)
+  far_home = (0, -limit - 1)
   expect plan(edges, :undirected, five_nodes, origin) fails :node(4)
   expect plan(edges, :undirected, five_nodes, far_home) fails :home
   expect plan(edges + [(0, 5)], :undirected, five_nodes, far_home) fails UnknownNode {
@@ -44,7 +51,7 @@ test "an unknown node is reported first, then the home, and then a node's positi
 
 test "the lowest node that's out of range is named, even in the middle of a trail" {
   bad = each(limit + 1, -limit - 1, Int.max_value(), Int.min_value())
-  outside = each(at(bad, 0), at(0, bad))
+  outside = each((bad, 0), (0, bad))
   positions = [outside, origin, outside, outside]
   expect plan([(3, 2), (2, 1)], each(Kind.all), positions, origin) fails :node(2)
   expect plan([], :directed, positions, outside) fails :home
@@ -54,27 +61,27 @@ expect "{OutOfRange<Int>.home}" == "the pen's home is out of range"
 expect "{OutOfRange<Int>.node(4)}" == "the position of node 4 is out of range"
 
 test "no edges need no trails and no hops" {
-  found = plan([], each(Kind.all), five_nodes, at(3, 4))
+  found = plan([], each(Kind.all), five_nodes, (3, 4))
   expect found == Plan { trails: [], hops: [], total: 0.0, unbalanced: [], pieces: [] }
   expect not found.is_circuit()
 }
 
 test "a hop may cross the whole sheet" {
-  found = plan([(0, 0)], each(Kind.all), [at(limit, -limit)], at(-limit, limit))
+  found = plan([(0, 0)], each(Kind.all), [(limit, -limit)], (-limit, limit))
   expect found.hops == [8e18.sqrt()]
 }
 
 test "nearness is exact where floats would tie" {
-  positions = [at(limit, 1), at(limit, 0)]
-  expect ends_of(plan([(0, 0), (1, 1)], :directed, positions, at(-limit, 0))) == [(1, 1), (0, 0)]
+  positions = [(limit, 1), (limit, 0)]
+  expect ends_of(plan([(0, 0), (1, 1)], :directed, positions, (-limit, 0))) == [(1, 1), (0, 0)]
 }
 
 test "a start beats an end at the same distance" {
-  expect ends_of(plan([(1, 0)], :undirected, [at(3, 4), at(0, 5)], origin)) == [(0, 1)]
+  expect ends_of(plan([(1, 0)], :undirected, [(3, 4), (0, 5)], origin)) == [(0, 1)]
 }
 
 test "a node that's visited twice is entered at its first visit" {
-  positions = [at(9, 0), at(1, 0), at(5, 5)]
+  positions = [(9, 0), (1, 0), (5, 5)]
   found = plan([(0, 1), (1, 2), (2, 1), (1, 0)], :directed, positions, origin)
   expect found.trails[0].steps.map(step => step.index) == [1, 2, 3, 0]
 }
@@ -88,7 +95,7 @@ test "a small plan is the model's" (
   places: [(Near, Near); 10],
   kind: Kind,
 ) {
-  positions = places.map(((x, y)) => at(x, y))
+  positions = places.map(((x, y)) => (Int(x), Int(y)))
   edges = pairs.map(((from, to)) => (Int(from), Int(to)))
   expect_same_as_model(edges, kind, positions[..9], positions[9])
 }
@@ -101,8 +108,7 @@ type Reach = Int where 0 <= it < 5
 test "a plan of many open and closed trails is the model's" (seed: u64, reach: Reach, kind: Kind) {
   var rng = random.new(seed)
   far = reaches[reach]
-  positions =
-    List.filled_by(201, _ => at(rng.below(2 * far + 1) - far, rng.below(2 * far + 1) - far))
+  positions = List.filled_by(201, _ => (rng.below(2 * far + 1) - far, rng.below(2 * far + 1) - far))
 
   // The first hundred nodes are joined at random, and the rest in rings of four.
   var edges = List<Pair>.filled_by(80, _ => (rng.below(100), rng.below(100)))
@@ -122,8 +128,8 @@ test "a plan of lines from any slant or circle is the model's" (seed: u64, size:
 }
 
 fn expect_drawn_as_model(lines: [Line], kind: Kind) {
-  points = Set.of(lines.flat_map(line => [line.0, line.1])).keys()
-  numbers = Map.of_pairs(List.filled_by(points.size, number => (points[number], number)))
+  nodes = Set.of(lines.flat_map(line => [line.0, line.1])).keys()
+  numbers = Map.of_pairs(List.filled_by(nodes.size, number => (nodes[number], number)))
   edges = lines.map(line => (numbers[line.0], numbers[line.1]))
-  expect_same_as_model(edges, kind, points.map(((x, y)) => at(x, y)), origin)
+  expect_same_as_model(edges, kind, nodes, origin)
 }

@@ -1,6 +1,7 @@
 // Covers that begin at a node that the caller prefers.
 import euler { Cover, CoverFrom, Direction, Kind, UnknownNode }
-import ./model { Pair }
+import ../helpers/walk { Pair }
+import ./model
 import ./pen { ways_to_draw }
 
 // With few nodes, generated edges often meet, repeat and loop.

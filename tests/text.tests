@@ -1,7 +1,8 @@
 // Drawn graphs whose nodes are text, or whose order takes different values to be the same node.
 import euler { Cover, Kind, Step, Trail }
 import random
-import ./model { Pair }
+import ../helpers/walk { Pair }
+import ./model
 
 // A road between two towns, whose names are spelled in any case.
 type Road = (Text, Text)
