@@ -22,7 +22,7 @@ const home: Point = (0, 0)
 
 // Each is a small part of what quadratic work would need.
 table cpu_limit(drawing: Drawing) -> Duration {
-  // The owner set these limits, and 25 s for the iris.
+  // A million edges have to be planned in seconds, even if they start along a line or a circle.
   :rows or :seesaw          => 10s
   :feather or :long_feather => 10s
   :shallow_feather          => 10s
@@ -102,7 +102,7 @@ fn goes_outward(found: Plan<Line, Point>) -> Bool {
   found.trails.size == 1_000_000
 }
 
-// Whether a plan is the one that the owner worked out, if there is one.
+// Whether a plan is exactly the nearest-first one, for the drawings where that's known in advance.
 fn is_as_expected(drawing: Drawing, kind: Kind, found: Plan<Line, Point>) -> Bool {
   match (drawing, kind) {
     (:rows, :undirected) => goes_to_and_fro(found)

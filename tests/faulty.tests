@@ -2,8 +2,9 @@
 import euler { Kind, Position, Trail }
 import sim
 import tasks
-import ../core/numbering { Numbering, number_nodes }
+import ../core/numbering { number_nodes }
 import ../helpers/walk
+import ./order_model { is_same, is_valid, misplaces_an_end }
 
 type Point = (F64, F64)
 type Stroke = (Point, Point)
@@ -12,41 +13,22 @@ const nan = 0.0 / 0.0
 
 const home = Position { x: 0, y: 0 }
 
-fn expect_refused<Node: Copy + Owned>(strokes: [(Node, Node)], is_before: fn(Node, Node) -> Bool) {
-  kind = each(Kind.all)
-  sim.allow_panics(3)
-  expect tasks.isolated(() => euler.cover(strokes, kind, stroke => stroke, is_before)) fails
-  expect tasks.isolated(() => {
-    euler.cover_from(strokes, kind, stroke => stroke, is_before, strokes[0].0)
-  }) fails
+// Ways that a caller might order points. Only the first is valid, and only without NaN.
+type Order = lexical | with_tolerance | either_coordinate | both_coordinates | unequal
 
-  expect tasks.isolated(() => {
-    euler.plan(strokes, kind, stroke => stroke, is_before, _ => home, home)
-  }) fails tasks.StopReport { .. }
+fn Order.is_before(self, a: Point, b: Point) -> Bool {
+  match self {
+    :lexical => a < b
+    :with_tolerance => if (a.0 - b.0).abs() > 1.0 { a.0 < b.0 } else { a.1 < b.1 - 1.0 }
+    :either_coordinate => a.0 < b.0 or a.1 < b.1
+    :both_coordinates => a.0 < b.0 and a.1 < b.1
+    :unequal => (a.0.bits(), a.1.bits()) != (b.0.bits(), b.1.bits())
+  }
 }
 
-test "a NaN doesn't make a circuit of strokes that don't meet" {
-  expect_refused([((3.0, 0.0), (nan, 0.0)), ((1.0, 0.0), (2.0, 0.0))], (a, b) => a < b)
-}
+const coordinates: List<F64> = [0.0, 1.0, 2.0, 3.0, nan]
 
-test "a NaN doesn't join two strokes that have none" {
-  strokes: List<Stroke> = [
-    ((nan, nan), (0.0, 0.0)),
-    ((1.0, 1.0), (2.0, 2.0)),
-    ((5.0, 5.0), (6.0, 6.0)),
-  ]
-
-  expect_refused(strokes, (a, b) => a < b)
-}
-
-test "an order that compares both coordinates at once doesn't join points that it can tell apart" {
-  strokes: List<Stroke> = [((0.0, 9.0), (1.0, 1.0)), ((2.0, 2.0), (9.0, 0.0))]
-  expect_refused(strokes, (a, b) => a.0 < b.0 and a.1 < b.1)
-}
-
-test "a NaN doesn't lead a trail across a gap" {
-  expect_refused([(1.0, 2.0), (nan, 3.0)], (a, b) => a < b)
-}
+type Choice = Int where 0 <= it < 5
 
 // The outline of a square, in strokes of length 1.
 fn square(side: Int) -> List<Stroke> {
@@ -59,73 +41,6 @@ fn square(side: Int) -> List<Stroke> {
       ((0.0, at), (0.0, at + 1.0)),
     ]
   })
-}
-
-test "an order that goes by either coordinate doesn't break up a square" {
-  expect euler.cover(square(5), :undirected, stroke => stroke, (a, b) => a < b).is_circuit()
-  expect_refused(square(5), (a, b) => a.0 < b.0 or a.1 < b.1)
-}
-
-test "that order is refused on a unit square too, however its sides are listed" {
-  var left = square(1)
-  sides = List.filled_by(4, _ => left.remove(each(0..left.size)))
-  expect euler.cover(sides, :undirected, stroke => stroke, (a, b) => a < b).is_circuit()
-  expect_refused(sides, (a, b) => a.0 < b.0 or a.1 < b.1)
-}
-
-// A failure that was caught here would make the call return, so only a panic passes.
-test "a misplaced end is a panic, even if the home or every node is out of range" {
-  edges: List<(F64, F64)> = [(1.0, 2.0), (nan, 3.0)]
-  outside = Position { x: 1_000_000_001, y: 0 }
-  (position, pen) = each((home, outside), (outside, home))
-  sim.allow_panics(1)
-  expect tasks.isolated(() => {
-    _ = euler.plan(edges, :directed, edge => edge, (a, b) => a < b, _ => position, pen) catch _ {}
-  }) fails tasks.StopReport { .. }
-}
-
-test "every call refuses an order that isn't strict" {
-  expect_refused([(1, 2), (2, 1)], (a, b) => a <= b)
-}
-
-test "with no edges, even an order that isn't strict is accepted" {
-  edges = List<(Int, Int)>()
-  kind = each(Kind.all)
-  expect euler.cover(edges, kind, edge => edge, (a, b) => a <= b).trails.is_empty()
-  expect euler.cover_from(edges, kind, edge => edge, (a, b) => a <= b, 1).cover.trails.is_empty()
-  expect euler.plan(edges, kind, edge => edge, (a, b) => a <= b, _ => home, home).trails.is_empty()
-}
-
-// Each of these orders is valid on the ends that it's given, though not on all values.
-
-test "a lone edge from NaN is a loop" {
-  trails = each(Call.all).trails([(nan, 5.0)], :directed, (a, b) => a < b)
-  expect trails.size == 1 and trails[0].is_closed
-}
-
-test "a point with a NaN is the same as the only other that has its x" {
-  strokes: List<Stroke> = [((0.0, 0.0), (1.0, 1.0)), ((1.0, nan), (2.0, 0.0))]
-  trails = each(Call.all).trails(strokes, :directed, (a, b) => a < b)
-  expect trails.map(trail => (trail.start, trail.end)) == [((0.0, 0.0), (2.0, 0.0))]
-}
-
-test "a lone edge is a loop if neither end is less in both coordinates" {
-  strokes: List<Stroke> = [((0.0, 1.0), (1.0, 0.0))]
-  trails = each(Call.all).trails(strokes, each(Kind.all), (a, b) => a.0 < b.0 and a.1 < b.1)
-  expect trails.size == 1 and trails[0].is_closed
-}
-
-// Whether `is_before` is a strict weak order on these nodes, by trying every three of them.
-fn is_valid<Node>(nodes: [Node], is_before: fn(Node, Node) -> Bool) -> Bool {
-  nodes.all(a => nodes.all(b => {
-    not is_before(a, b)
-      or (not is_before(b, a)
-        and nodes.all(between => is_before(a, between) or is_before(between, b)))
-  }))
-}
-
-fn is_same<Node>(a: Node, b: Node, is_before: fn(Node, Node) -> Bool) -> Bool {
-  not is_before(a, b) and not is_before(b, a)
 }
 
 type Call = cover | cover_from | plan
@@ -162,20 +77,18 @@ fn Call.trails<Node: Copy + Owned>(
   found.trails
 }
 
-// Whether the order compares an end with its own node or a neighbor otherwise than their numbers
-// do.
-fn misplaces_an_end<Node: Copy>(edges: [(Node, Node)], is_before: fn(Node, Node) -> Bool) -> Bool {
-  Numbering { nodes, links, .. } = number_nodes(edges, edge => edge, is_before)
-  for index, edge in edges {
-    for (end, own) in [(edge.0, links[index].from), (edge.1, links[index].to)] {
-      for number in max(own - 1, 0)..min(own + 2, nodes.size) {
-        said = (is_before(end, nodes[number]), is_before(nodes[number], end))
-        if said != (own < number, number < own) { return true }
-      }
-    }
-  }
+// All three calls have to panic.
+fn expect_refused<Node: Copy + Owned>(strokes: [(Node, Node)], is_before: fn(Node, Node) -> Bool) {
+  kind = each(Kind.all)
+  sim.allow_panics(3)
+  expect tasks.isolated(() => euler.cover(strokes, kind, stroke => stroke, is_before)) fails
+  expect tasks.isolated(() => {
+    euler.cover_from(strokes, kind, stroke => stroke, is_before, strokes[0].0)
+  }) fails
 
-  false
+  expect tasks.isolated(() => {
+    euler.plan(strokes, kind, stroke => stroke, is_before, _ => home, home)
+  }) fails tasks.StopReport { .. }
 }
 
 // Only a faulty order may be refused, and one that misplaces an end has to be. Trails that are
@@ -196,22 +109,111 @@ fn expect_no_jump<Node: Copy + Owned>(
   expect walk.first_fault(edges, kind, trails, (a, b) => is_same(a, b, is_before)) == none
 }
 
-// Ways that a caller might order points. Only the first is valid, and only without NaN.
-type Order = lexical | with_tolerance | either_coordinate | both_coordinates | unequal
-
-fn Order.is_before(self, a: Point, b: Point) -> Bool {
-  match self {
-    :lexical => a < b
-    :with_tolerance => if (a.0 - b.0).abs() > 1.0 { a.0 < b.0 } else { a.1 < b.1 - 1.0 }
-    :either_coordinate => a.0 < b.0 or a.1 < b.1
-    :both_coordinates => a.0 < b.0 and a.1 < b.1
-    :unequal => (a.0.bits(), a.1.bits()) != (b.0.bits(), b.1.bits())
+// A start that's used is where the first trail begins, and any other leaves the plain cover.
+fn expect_honest(
+  edges: [(Choice, Choice)],
+  kind: Kind,
+  is_before: fn(Choice, Choice) -> Bool,
+  start: Choice,
+) {
+  found = tasks.isolated(() => {
+    euler.cover_from(edges, kind, edge => edge, is_before, start)
+  }) catch tasks.StopReport(_) {
+    expect not is_valid(edges.flat_map(edge => [edge.0, edge.1]), is_before)
+    return
   }
+
+  if not found.is_start_used {
+    expect found.cover == euler.cover(edges, kind, edge => edge, is_before)
+    return
+  }
+
+  trail = found.cover.trails[0]
+  step = trail.steps[0]
+  origin = if step.direction is :forward { step.edge.0 } else { step.edge.1 }
+  expect is_same(trail.start, start, is_before) and is_same(origin, start, is_before)
 }
 
-const coordinates: List<F64> = [0.0, 1.0, 2.0, 3.0, nan]
+// These orders are refused.
 
-type Choice = Int where 0 <= it < 5
+test "a NaN doesn't make a circuit of strokes that don't meet" {
+  expect_refused([((3.0, 0.0), (nan, 0.0)), ((1.0, 0.0), (2.0, 0.0))], (a, b) => a < b)
+}
+
+test "a NaN doesn't join two strokes that have none" {
+  strokes: List<Stroke> = [
+    ((nan, nan), (0.0, 0.0)),
+    ((1.0, 1.0), (2.0, 2.0)),
+    ((5.0, 5.0), (6.0, 6.0)),
+  ]
+
+  expect_refused(strokes, (a, b) => a < b)
+}
+
+test "an order that compares both coordinates at once doesn't join points that it can tell apart" {
+  strokes: List<Stroke> = [((0.0, 9.0), (1.0, 1.0)), ((2.0, 2.0), (9.0, 0.0))]
+  expect_refused(strokes, (a, b) => a.0 < b.0 and a.1 < b.1)
+}
+
+test "a NaN doesn't lead a trail across a gap" {
+  expect_refused([(1.0, 2.0), (nan, 3.0)], (a, b) => a < b)
+}
+
+test "an order that goes by either coordinate doesn't break up a square" {
+  expect euler.cover(square(5), :undirected, stroke => stroke, (a, b) => a < b).is_circuit()
+  expect_refused(square(5), (a, b) => a.0 < b.0 or a.1 < b.1)
+}
+
+test "that order is refused on a unit square too, however its sides are listed" {
+  var left = square(1)
+  sides = List.filled_by(4, _ => left.remove(each(0..left.size)))
+  expect euler.cover(sides, :undirected, stroke => stroke, (a, b) => a < b).is_circuit()
+  expect_refused(sides, (a, b) => a.0 < b.0 or a.1 < b.1)
+}
+
+// A failure that was caught here would make the call return, so only a panic passes.
+test "a misplaced end is a panic, even if the home or every node is out of range" {
+  edges: List<(F64, F64)> = [(1.0, 2.0), (nan, 3.0)]
+  outside = Position { x: 1_000_000_001, y: 0 }
+  (position, pen) = each((home, outside), (outside, home))
+  sim.allow_panics(1)
+  expect tasks.isolated(() => {
+    _ = euler.plan(edges, :directed, edge => edge, (a, b) => a < b, _ => position, pen) catch _ {}
+  }) fails tasks.StopReport { .. }
+}
+
+test "every call refuses an order that isn't strict" {
+  expect_refused([(1, 2), (2, 1)], (a, b) => a <= b)
+}
+
+// Each of these orders is valid on the ends that it's given, though not on all values.
+
+test "with no edges, even an order that isn't strict is accepted" {
+  edges = List<(Int, Int)>()
+  kind = each(Kind.all)
+  expect euler.cover(edges, kind, edge => edge, (a, b) => a <= b).trails.is_empty()
+  expect euler.cover_from(edges, kind, edge => edge, (a, b) => a <= b, 1).cover.trails.is_empty()
+  expect euler.plan(edges, kind, edge => edge, (a, b) => a <= b, _ => home, home).trails.is_empty()
+}
+
+test "a lone edge from NaN is a loop" {
+  trails = each(Call.all).trails([(nan, 5.0)], :directed, (a, b) => a < b)
+  expect trails.size == 1 and trails[0].is_closed
+}
+
+test "a point with a NaN is the same as the only other that has its x" {
+  strokes: List<Stroke> = [((0.0, 0.0), (1.0, 1.0)), ((1.0, nan), (2.0, 0.0))]
+  trails = each(Call.all).trails(strokes, :directed, (a, b) => a < b)
+  expect trails.map(trail => (trail.start, trail.end)) == [((0.0, 0.0), (2.0, 0.0))]
+}
+
+test "a lone edge is a loop if neither end is less in both coordinates" {
+  strokes: List<Stroke> = [((0.0, 1.0), (1.0, 0.0))]
+  trails = each(Call.all).trails(strokes, each(Kind.all), (a, b) => a.0 < b.0 and a.1 < b.1)
+  expect trails.size == 1 and trails[0].is_closed
+}
+
+// These hold of any order, whether or not it's refused.
 
 test "no trail jumps, whatever the points and however they're ordered" (
   drawn: List<(Choice, Choice, Choice, Choice)>,
@@ -252,6 +254,8 @@ test "a NaN never joins two different nodes" (drawn: List<(Choice, Choice)>, kin
   }
 }
 
+// The rest are about a preferred start.
+
 test "a start that's NaN isn't taken to be the lowest node" {
   strokes: List<Stroke> = [((1.0, 0.0), (2.0, 0.0)), ((2.0, 0.0), (1.0, 0.0))]
   kind = each(Kind.all)
@@ -283,28 +287,4 @@ test "a start that's said to be used is where the first trail begins, whatever t
   for start in 0..5 {
     expect_honest(edges, kind, (a, b) => a != b and before.has((a, b)), start)
   }
-}
-
-fn expect_honest(
-  edges: [(Choice, Choice)],
-  kind: Kind,
-  is_before: fn(Choice, Choice) -> Bool,
-  start: Choice,
-) {
-  found = tasks.isolated(() => {
-    euler.cover_from(edges, kind, edge => edge, is_before, start)
-  }) catch tasks.StopReport(_) {
-    expect not is_valid(edges.flat_map(edge => [edge.0, edge.1]), is_before)
-    return
-  }
-
-  if not found.is_start_used {
-    expect found.cover == euler.cover(edges, kind, edge => edge, is_before)
-    return
-  }
-
-  trail = found.cover.trails[0]
-  step = trail.steps[0]
-  origin = if step.direction is :forward { step.edge.0 } else { step.edge.1 }
-  expect is_same(trail.start, start, is_before) and is_same(origin, start, is_before)
 }

@@ -1,5 +1,6 @@
-// Slow, plain answers from the words of SPEC.md. Nothing here calls the package's functions.
-import euler { Kind, Trail }
+// Slow, plain answers from the words of SPEC.md and README.md. Nothing here calls the package's
+// functions.
+import euler { Kind, Step, Trail }
 import ../helpers/walk { Pair }
 
 // Checks that the trails cover the edges, that each step has its edge, and that loops are forward.
@@ -91,4 +92,28 @@ fn connected_to(edges: [Pair], node: Int) -> Set<Int> {
 
 fn nodes(edges: [Pair]) -> List<Int> {
   Set.of(edges.map(edge => edge.0) + edges.map(edge => edge.1)).keys().sorted()
+}
+
+// The trail as it's drawn from each place where it may begin, in the order that it reaches them.
+pub fn ways_to_draw(trail: Trail<Pair, Int>, kind: Kind) -> List<Trail<Pair, Int>> {
+  if trail.is_closed {
+    return List.filled_by(trail.steps.size, at => {
+      step = trail.steps[at]
+      node = if step.direction is :forward { step.edge.0 } else { step.edge.1 }
+      Trail {
+        start: node,
+        end: node,
+        is_closed: true,
+        steps: trail.steps[at..] + trail.steps[..at],
+      }
+    })
+  }
+
+  if kind is :directed { return [trail] }
+  steps = trail.steps.reversed().map(step => {
+    is_forward = step.edge.0 == step.edge.1 or step.direction is :backward
+    Step<Pair> { ..step, direction: if is_forward { :forward } else { :backward } }
+  })
+
+  [trail, Trail { start: trail.end, end: trail.start, is_closed: false, steps }]
 }

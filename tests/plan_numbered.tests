@@ -4,7 +4,7 @@ import ../bench/drawings { Drawing }
 import ../helpers/points { Line, Point, at }
 import ../helpers/walk { Pair }
 import ./model
-import ./pen
+import ./plan_model
 
 const limit = 1_000_000_000
 const origin: Point = (0, 0)
@@ -28,7 +28,7 @@ fn expect_same_as_model(edges: [Pair], kind: Kind, positions: [Point], home: Poi
   found = plan(edges, kind, positions, home)
   model.expect_valid(edges, kind, found.trails)
   plain = euler.cover_numbered(edges, kind, positions.size, edge => edge)
-  pen.expect_nearest_first(plain, kind, positions, home, found)
+  plan_model.expect_nearest_first(plain, kind, positions, home, found)
 }
 
 const five_nodes: List<Point> = [(0, 0), (6, 0), (9, 0), (6, 0), (limit + 1, 0)]

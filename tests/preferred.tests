@@ -1,8 +1,7 @@
 // Covers that begin at a node that the caller prefers.
 import euler { Cover, CoverFrom, Direction, Kind, UnknownNode }
 import ../helpers/walk { Pair }
-import ./model
-import ./pen { ways_to_draw }
+import ./model { ways_to_draw }
 
 // With few nodes, generated edges often meet, repeat and loop.
 const node_count = 7
@@ -140,7 +139,8 @@ test "a ring is read from a known fragment, by nodes that borrow from the fragme
   expect found.cover.trails[0].steps.map(step => step.edge) == ["GTA", "TAC", "ACG", "CGT"]
 }
 
-// A slow, plain answer from the words of the ticket, given the plain cover.
+// A slow, plain answer, by the rule that the earliest trail of the plain cover that may begin at
+// the start comes first, and the rest keep their order.
 fn preferring(plain: Cover<Pair, Int>, kind: Kind, start: Int) -> Found {
   for index, trail in plain.trails {
     first = ways_to_draw(trail, kind).first_where(way => way.start == start) else continue

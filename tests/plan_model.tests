@@ -1,8 +1,9 @@
-// A slow, plain plan from the words of the ticket. It's given the plain cover, and calls none of
-// the package's functions.
-import euler { Cover, Kind, Plan, Step, Trail }
+// A slow, plain plan, by the rule that the pen always hops to the nearest place where a trail not
+// yet drawn may begin. It's given the plain cover, and calls none of the package's functions.
+import euler { Cover, Kind, Plan, Trail }
 import ../helpers/points { Point, squared_hop }
 import ../helpers/walk { Pair }
+import ./model { ways_to_draw }
 
 type Stroke = Trail<Pair, Int>
 
@@ -36,28 +37,4 @@ pub fn expect_nearest_first(
   expect found.hops == hops and found.total == hops.sum()
   expect found.unbalanced == plain.unbalanced and found.pieces == plain.pieces
   expect found.is_circuit() == (plain.trails.size == 1 and plain.trails[0].is_closed)
-}
-
-// These are in the order that the plain cover reaches their starts.
-pub fn ways_to_draw(trail: Stroke, kind: Kind) -> List<Stroke> {
-  if trail.is_closed {
-    return List.filled_by(trail.steps.size, at => {
-      step = trail.steps[at]
-      node = if step.direction is :forward { step.edge.0 } else { step.edge.1 }
-      Trail {
-        start: node,
-        end: node,
-        is_closed: true,
-        steps: trail.steps[at..] + trail.steps[..at],
-      }
-    })
-  }
-
-  if kind is :directed { return [trail] }
-  steps = trail.steps.reversed().map(step => {
-    is_forward = step.edge.0 == step.edge.1 or step.direction is :backward
-    Step<Pair> { ..step, direction: if is_forward { :forward } else { :backward } }
-  })
-
-  [trail, Trail { start: trail.end, end: trail.start, is_closed: false, steps }]
 }
