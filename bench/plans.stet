@@ -20,20 +20,6 @@ Problem is Shown {
 
 const home: Point = (0, 0)
 
-// Each is a small part of what quadratic work would need.
-table cpu_limit(drawing: Drawing) -> Duration {
-  // A million edges have to be planned in seconds, even if they start along a line or a circle.
-  :rows or :seesaw          => 10s
-  :feather or :long_feather => 10s
-  :shallow_feather          => 10s
-  // These are a fifth of the size.
-  :any_slant or :any_circle => 5s
-  :any_crowd                => 8s
-  // This is the slow case that README.md warns of.
-  :gear                     => 300s
-  else                      => 25s
-}
-
 fn may_begin_within(trail: Trail<Line, Point>, kind: Kind, pen: Point, squared: Int) -> Bool {
   if trail.is_closed {
     return trail.steps.any(
@@ -115,7 +101,7 @@ fn is_as_expected(drawing: Drawing, kind: Kind, found: Plan<Line, Point>) -> Boo
 }
 
 fn run(drawing: Drawing, lines: [Line], kind: Kind) {
-  ms = tasks.isolated(limits: tasks.Limits { cpu: :total(cpu_limit(drawing)) }, () => {
+  ms = tasks.isolated(limits: tasks.Limits { cpu: :total(drawing.cpu_limit) }, () => {
     start = Clock.monotonic()
     found = euler.plan(lines, kind, line => line, (a, b) => a < b, at, at(home))
     elapsed = Clock.monotonic() - start
@@ -135,12 +121,12 @@ fn main() {
   named = Env.args().map(arg => Drawing.from_name(arg.utf8_lossy()) else fail Problem.usage)
   for drawing in Drawing.all {
     if not named.is_empty() and not named.has(drawing) { continue }
-    if drawing is :any_slant | :any_crowd | :any_circle {
-      for seed in 0..10 { run(drawing, drawing.lines(200_000, u64(seed)), :directed) }
-      continue
+    match drawing.trial {
+      :a_million => {
+        lines = drawing.lines(1_000_000)
+        for kind in Kind.all { run(drawing, lines, kind) }
+      }
+      :ten_seeds => for seed in 0..10 { run(drawing, drawing.lines(200_000, u64(seed)), :directed) }
     }
-
-    lines = drawing.lines(1_000_000)
-    for kind in Kind.all { run(drawing, lines, kind) }
   }
 }

@@ -123,7 +123,7 @@ test "a plan of each kind of drawing is the model's" {
 }
 
 test "a plan of lines from any slant or circle is the model's" (seed: u64, size: u8, kind: Kind) {
-  drawing = each(Drawing.any_slant, Drawing.any_crowd, Drawing.any_circle)
+  drawing = each(Drawing.all.filter(one => one.trial is :ten_seeds))
   expect_drawn_as_model(drawing.lines(2 * Int(size), seed), kind)
 }
 
