@@ -3,16 +3,7 @@
 # cover, which takes seconds. So none may have to prove a claim of the package's again, for its own
 # types and functions. It would if it reached a `pub` function that has a `proved require`.
 set -eu
-
-package=$PWD
-program=$(mktemp -d)
-trap 'rm -rf "$program"' EXIT
-
-# Prints a block of Stet from README.md, given its number.
-example() {
-  awk -v wanted="$1" \
-    '/^```/ { inside = $0 == "```stet" && ++seen == wanted; next } inside' "$package/README.md"
-}
+. helpers/caller.sh
 
 # Releases the program on standard input. The time limit also stops a runaway proof before it fills
 # the memory.
@@ -22,14 +13,8 @@ release() {
   grep -q 'claims=none' log || { grep ': proved' log >&2; exit 1; }
 }
 
-cd "$program"
-mkdir src
-cp "$package/package.stet" .
-example 1 > src/main.stet
-stet add "$package" local/euler
-
 for number in 1 2 3; do
-  example $number > example.txt
+  block stet $number > example.txt
   release < example.txt
 done
 
