@@ -1,13 +1,14 @@
 // What's true of a numbered graph's solution is true of it in the caller's own edges and nodes.
 import ../core/graph { Graph, Route }
+import ../core/lookup { misses_no_end }
 import ../core/numbering { is_named_by }
 import ../core/order
-import ../core/promises { Input, is_end, is_step }
-import ../core/rules { head, tail }
+import ../core/promises { Input, is_end }
+import ../core/rules { tail }
 import ../core/solution { Solution, is_solution }
-import ../euler { Cover, Step, Trail }
+import ../euler { Cover, Trail }
 import ./names
-import ./numbers { are_moves_of, is_copy, number_of }
+import ./numbers { is_copy, number_of }
 import ./report
 
 // Whether a graph is the input in numbers, and `nodes` has the end that each number stands for.
@@ -178,6 +179,48 @@ pub proof fn shown_node_has_its_number<Edge: Copy, Node: Copy>(
     and number_of(input, graph, nodes[number]) == number
 }
 
+// A trail's start and end are ends that the caller gave, and have the numbers of its route's.
+proof fn tips_have_their_numbers<Edge: Copy, Node: Copy>(
+  input: Input<Edge, Node>,
+  is_before: fn(Node, Node) -> Bool,
+  nodes: [Node],
+  graph: Graph,
+  route: Route,
+  trail: Trail<Edge, Node>,
+) {
+  require is_renaming(input, is_before, nodes, graph), rules.is_trail(graph, route)
+  require shows_route(input.edges, nodes, route, trail)
+  claim is_end(input, trail.start) and number_of(input, graph, trail.start) == route.start
+  claim is_end(input, trail.end) and number_of(input, graph, trail.end) == route.end
+
+  // A move's number is the position of the end that it leaves, and it arrives at its edge's other.
+  last = route.moves[route.moves.size - 1]
+  arrival = if last % 2 == 0 { last + 1 } else { last - 1 }
+  shown_node_has_its_number(input, is_before, nodes, graph, route.moves[0])
+  shown_node_has_its_number(input, is_before, nodes, graph, arrival)
+}
+
+// If a trail may begin at a node, its route may begin at that node's number. The node needn't be
+// one of the caller's ends, so long as each end that's the same as it has this number.
+pub proof fn route_begins_alike<Edge: Copy, Node: Copy>(
+  input: Input<Edge, Node>,
+  is_before: fn(Node, Node) -> Bool,
+  nodes: [Node],
+  graph: Graph,
+  route: Route,
+  trail: Trail<Edge, Node>,
+  node: Node,
+  number: Size?,
+) {
+  require is_renaming(input, is_before, nodes, graph), rules.is_trail(graph, route)
+  require shows_route(input.edges, nodes, route, trail)
+  require misses_no_end(input.ends, is_before, graph.links, number, node)
+  require promises.may_begin(input, is_before, trail, node)
+  claim number is some(found) and rules.may_begin(graph, route, found)
+
+  tips_have_their_numbers(input, is_before, nodes, graph, route, trail)
+}
+
 proof fn shown_route_is_a_trail<Edge: Copy, Node: Copy>(
   input: Input<Edge, Node>,
   is_before: fn(Node, Node) -> Bool,
@@ -191,16 +234,7 @@ proof fn shown_route_is_a_trail<Edge: Copy, Node: Copy>(
     shows_route(input.edges, nodes, route, trail)
   claim promises.is_trail(input, is_before, trail)
 
-  // The trail starts at an end of its first edge, and stops at an end of its last.
-  shown_node_has_its_number(input, is_before, nodes, graph, route.moves[0])
-  last = route.moves[route.moves.size - 1]
-  shown_node_has_its_number(
-    input,
-    is_before,
-    nodes,
-    graph,
-    if last % 2 == 0 { last + 1 } else { last - 1 },
-  )
+  tips_have_their_numbers(input, is_before, nodes, graph, route, trail)
   numbers.steps_lead_as_moves_do(
     input, is_before, graph, input.kind, trail.start, trail.steps, route.moves, trail.end,
   )

@@ -1,12 +1,12 @@
 // A tour of a numbered graph is a plan for the caller's own nodes and positions.
-import ../core/graph { Graph, Route }
+import ../core/graph { Graph }
 import ../core/promises { Input, is_end, is_first_name, is_on_sheet }
 import ../core/rules { place }
 import ../core/sheet { Point }
 import ../core/solution { is_solution }
 import ../core/tour { Tour, are_squared_hops }
-import ../euler { Cover, Position, Trail }
-import ./answer { is_renaming, shows_route, shows_solution }
+import ../euler { Cover, Position }
+import ./answer { is_renaming, shows_solution }
 import ./names
 import ./numbers { number_of }
 import ./report { is_in_use }
@@ -120,34 +120,7 @@ pub proof fn are_alike<Edge: Copy, Node: Copy>(
     }
   } by {
     first_name_is_shown(input, is_before, nodes, graph, node)
-    begins_alike(input, is_before, nodes, graph, routes[later], rival, node)
-  }
-}
-
-proof fn begins_alike<Edge: Copy, Node: Copy>(
-  input: Input<Edge, Node>,
-  is_before: fn(Node, Node) -> Bool,
-  nodes: [Node],
-  graph: Graph,
-  route: Route,
-  trail: Trail<Edge, Node>,
-  node: Node,
-) {
-  require is_renaming(input, is_before, nodes, graph), rules.is_trail(graph, route)
-  require shows_route(input.edges, nodes, route, trail)
-  require is_end(input, node), promises.may_begin(input, is_before, trail, node)
-  claim rules.may_begin(graph, route, number_of(input, graph, node))
-
-  // An open trail starts at an end of its first edge, and stops at an end of its last.
-  if not trail.is_closed {
-    last = route.moves[route.moves.size - 1]
-    answer.shown_node_has_its_number(input, is_before, nodes, graph, route.moves[0])
-    answer.shown_node_has_its_number(
-      input,
-      is_before,
-      nodes,
-      graph,
-      if last % 2 == 0 { last + 1 } else { last - 1 },
-    )
+    number = Size.of(number_of(input, graph, node))
+    answer.route_begins_alike(input, is_before, nodes, graph, routes[later], rival, node, number)
   }
 }
