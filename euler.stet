@@ -112,7 +112,7 @@ pub fn cover_numbered<Edge: Copy>(
   nodes = List<Int>.filled_by(node_count, node => node)
 
   // Each node is its own number, so the lemmas about `cover` apply.
-  prove answer.is_renaming(input, is_less, nodes, numbered)
+  prove answer.is_numbered_and_named(input, is_less, nodes, numbered)
   found = cover_graph(edges, nodes, numbered)
   proof answer.keeps_promises(input, is_less, nodes, numbered, solve(numbered), found)
   found
@@ -218,7 +218,7 @@ pub fn cover_numbered_from<Edge: Copy>(
   number = Size.of(start)
 
   // Each node is its own number, so the lemmas about `cover_from` apply.
-  prove answer.is_renaming(input, is_less, nodes, numbered)
+  prove answer.is_numbered_and_named(input, is_less, nodes, numbered)
   outset = solve_from(numbered, number)
   found = cover_of(edges, nodes, outset.solution)
   proof answer.keeps_promises(input, is_less, nodes, numbered, outset.solution, found)
@@ -350,7 +350,7 @@ pub fn plan_numbered<Edge: Copy>(
   nodes = List<Int>.filled_by(node_count, node => node)
 
   // Each node is its own number, so the lemmas about `plan` apply.
-  prove answer.is_renaming(input, is_less, nodes, numbered)
+  prove answer.is_numbered_and_named(input, is_less, nodes, numbered)
   proof hops.fits_alike(input, is_less, position, nodes, numbered)
   pen = point_at(home) else fail OutOfRange<Int>.home
   points = checked_points(nodes, numbered, position, unchanged)
@@ -419,7 +419,7 @@ fn checked_points<Node: Copy, Name: Owned>(
   for number, node in nodes {
     invariant points.size == nodes.size and every done in 0..number {
       if has_edge[done] {
-        points[done] is some(point) and hops.is_at(point, position(nodes[done]))
+        points[done] is some(point) and hops.is_same_place(point, position(nodes[done]))
       }
     }
 

@@ -1,6 +1,6 @@
 // Finds the number of a node that the caller names, such as a preferred start.
 import ./graph { Link }
-import ./numbering { is_sorted_numbering, number_at, stands_for }
+import ./numbering { is_sorted_numbering, number_at, is_same_as_node }
 import ./order { is_same }
 import ./promises
 
@@ -17,7 +17,7 @@ pub fn number_for<Node: Copy>(
 
   // Whatever the order, nothing that has this number can be told from `wanted`.
   claim if result is some(found) {
-    only_stands_for(mentions, is_before, nodes, links, found, wanted)
+    matches_each_mention(mentions, is_before, nodes, links, found, wanted)
   }
 
   // A valid order finds the number if there is one.
@@ -46,7 +46,7 @@ pub fn number_for<Node: Copy>(
 // The claims above are written in terms of these definitions, which are never compiled.
 
 // Whether a number's node, and each end that has that number, is the same as `wanted`.
-pub spec fn only_stands_for<Node: Copy>(
+pub spec fn matches_each_mention<Node: Copy>(
   given: [Node],
   is_before: fn(Node, Node) -> Bool,
   nodes: [Node],
@@ -54,7 +54,7 @@ pub spec fn only_stands_for<Node: Copy>(
   number: Size,
   wanted: Node,
 ) -> Bool {
-  stands_for(nodes, number, wanted, is_before) and every position, end in given {
+  is_same_as_node(nodes, number, wanted, is_before) and every position, end in given {
     if number_at(links, position) == number { promises.is_same(end, wanted, is_before) }
   }
 }

@@ -90,7 +90,7 @@ pub fn number_nodes<Edge, Node: Copy>(
     invariant if is_order { is_in_order(nodes, is_before) }
     invariant if is_order {
       every done in sorted[.._at] {
-        stands_for(nodes, numbers[done.position], done.node, is_before)
+        is_same_as_node(nodes, numbers[done.position], done.node, is_before)
       }
     }
 
@@ -113,7 +113,7 @@ pub fn number_nodes<Edge, Node: Copy>(
   }
 
   prove if is_order {
-    every position, node in given { stands_for(nodes, numbers[position], node, is_before) }
+    every position, node in given { is_same_as_node(nodes, numbers[position], node, is_before) }
   }
 
   proof if is_order { ordered_nodes_compare_alike(given, is_before, nodes, links) }
@@ -189,7 +189,7 @@ pub spec fn is_sorted_numbering<Node: Exact>(
     })
     and every position, end in given {
       Size.of(number_at(links, position)) is some(number)
-        and stands_for(nodes, number, end, is_before)
+        and is_same_as_node(nodes, number, end, is_before)
     }
 }
 
@@ -199,7 +199,8 @@ spec fn is_in_order<Node: Exact>(nodes: [Node], is_before: fn(Node, Node) -> Boo
   }
 }
 
-pub spec fn stands_for<Node: Exact>(
+// Whether the order can't tell a value from the node that has this number.
+pub spec fn is_same_as_node<Node: Exact>(
   nodes: [Node],
   number: Size,
   node: Node,

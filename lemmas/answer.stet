@@ -8,17 +8,17 @@ import ../core/rules { tail }
 import ../core/solution { Solution, is_solution }
 import ../euler { Cover, Trail }
 import ./names
-import ./numbers { is_copy, number_of }
+import ./numbers { is_numbered, number_of }
 import ./report
 
-// Whether a graph is the input in numbers, and `nodes` has the end that each number stands for.
-pub spec fn is_renaming<Edge: Copy, Node: Copy>(
+// Whether the input is numbered, and `nodes` also names each number by the first end that has it.
+pub spec fn is_numbered_and_named<Edge: Copy, Node: Copy>(
   input: Input<Edge, Node>,
   is_before: fn(Node, Node) -> Bool,
   nodes: [Node],
   graph: Graph,
 ) -> Bool {
-  is_copy(input, is_before, graph) and every position in 0..input.ends.size {
+  is_numbered(input, is_before, graph) and every position in 0..input.ends.size {
     is_named_by(input.ends, nodes, graph.links, position)
   }
 }
@@ -42,21 +42,22 @@ pub spec fn shows_route<Edge: Copy, Node: Copy>(
   route: Route,
   trail: Trail<Edge, Node>,
 ) -> Bool {
-  is_at(nodes, route.start, trail.start)
-    and is_at(nodes, route.end, trail.end)
+  has_item_at(nodes, route.start, trail.start)
+    and has_item_at(nodes, route.end, trail.end)
     and trail.is_closed == (route.start == route.end)
     and trail.steps.size == route.moves.size
     and every at, step in trail.steps {
       route.moves[at] == 2 * step.index + Int(step.direction is :backward)
-        and is_at(edges, step.index, step.edge)
+        and has_item_at(edges, step.index, step.edge)
     }
 }
 
 pub spec fn shows_nodes<Node: Copy>(nodes: [Node], numbers: [Size], shown: [Node]) -> Bool {
-  shown.size == numbers.size and every at, number in numbers { is_at(nodes, number, shown[at]) }
+  shown.size == numbers.size
+    and every at, number in numbers { has_item_at(nodes, number, shown[at]) }
 }
 
-spec fn is_at<Item: Exact>(items: [Item], index: Int, item: Item) -> Bool {
+spec fn has_item_at<Item: Exact>(items: [Item], index: Int, item: Item) -> Bool {
   0 <= index < items.size and identical(items[index], item)
 }
 
@@ -78,16 +79,16 @@ pub proof fn keeps_promises<Edge: Copy, Node: Copy>(
     every trail in shown.trails { order.is_made_of(input, trail) }
   }
 
-  claim if is_renaming(input, is_before, nodes, graph) {
+  claim if is_numbered_and_named(input, is_before, nodes, graph) {
     promises.is_sound(input, is_before, shown)
   }
 
-  claim if is_renaming(input, is_before, nodes, graph) {
+  claim if is_numbered_and_named(input, is_before, nodes, graph) {
     promises.is_best_and_explained(input, is_before, shown)
   }
 
   keeps_each_edge(input, nodes, graph, solution, shown)
-  if not is_renaming(input, is_before, nodes, graph) { return }
+  if not is_numbered_and_named(input, is_before, nodes, graph) { return }
 
   is_a_cover(input, is_before, nodes, graph, solution, shown)
   has_the_fewest_trails(input, is_before, nodes, graph, solution, shown)
@@ -123,7 +124,7 @@ proof fn is_a_cover<Edge: Copy, Node: Copy>(
   solution: Solution,
   shown: Cover<Edge, Node>,
 ) {
-  require is_renaming(input, is_before, nodes, graph),
+  require is_numbered_and_named(input, is_before, nodes, graph),
     is_solution(graph, solution),
     shows_solution(input.edges, nodes, solution, shown)
   claim promises.is_cover(input, is_before, shown.trails)
@@ -144,7 +145,7 @@ proof fn has_the_fewest_trails<Edge: Copy, Node: Copy>(
   solution: Solution,
   shown: Cover<Edge, Node>,
 ) {
-  require is_renaming(input, is_before, nodes, graph),
+  require is_numbered_and_named(input, is_before, nodes, graph),
     is_solution(graph, solution),
     shows_solution(input.edges, nodes, solution, shown)
   claim promises.no_cover_has_fewer(input, is_before, shown.trails.size)
@@ -171,7 +172,7 @@ pub proof fn shown_node_has_its_number<Edge: Copy, Node: Copy>(
   graph: Graph,
   position: Int,
 ) {
-  require is_renaming(input, is_before, nodes, graph), 0 <= position < input.ends.size
+  require is_numbered_and_named(input, is_before, nodes, graph), 0 <= position < input.ends.size
 
   spec number = tail(graph, position)
   claim 0 <= number < nodes.size
@@ -188,7 +189,7 @@ proof fn tips_have_their_numbers<Edge: Copy, Node: Copy>(
   route: Route,
   trail: Trail<Edge, Node>,
 ) {
-  require is_renaming(input, is_before, nodes, graph), rules.is_trail(graph, route)
+  require is_numbered_and_named(input, is_before, nodes, graph), rules.is_trail(graph, route)
   require shows_route(input.edges, nodes, route, trail)
   claim is_end(input, trail.start) and number_of(input, graph, trail.start) == route.start
   claim is_end(input, trail.end) and number_of(input, graph, trail.end) == route.end
@@ -212,7 +213,7 @@ pub proof fn route_begins_alike<Edge: Copy, Node: Copy>(
   node: Node,
   number: Size?,
 ) {
-  require is_renaming(input, is_before, nodes, graph), rules.is_trail(graph, route)
+  require is_numbered_and_named(input, is_before, nodes, graph), rules.is_trail(graph, route)
   require shows_route(input.edges, nodes, route, trail)
   require misses_no_end(input.ends, is_before, graph.links, number, node)
   require promises.may_begin(input, is_before, trail, node)
@@ -229,7 +230,7 @@ proof fn shown_route_is_a_trail<Edge: Copy, Node: Copy>(
   route: Route,
   trail: Trail<Edge, Node>,
 ) {
-  require is_renaming(input, is_before, nodes, graph),
+  require is_numbered_and_named(input, is_before, nodes, graph),
     rules.is_trail(graph, route),
     shows_route(input.edges, nodes, route, trail)
   claim promises.is_trail(input, is_before, trail)

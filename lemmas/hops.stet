@@ -6,12 +6,12 @@ import ../core/sheet { Point }
 import ../core/solution { is_solution }
 import ../core/tour { Tour, are_squared_hops }
 import ../euler { Cover, Position }
-import ./answer { is_renaming, shows_solution }
+import ./answer { is_numbered_and_named, shows_solution }
 import ./names
 import ./numbers { number_of }
 import ./report { is_in_use }
 
-pub spec fn is_at(point: Point, position: Position) -> Bool {
+pub spec fn is_same_place(point: Point, position: Position) -> Bool {
   point.x == position.x and point.y == position.y
 }
 
@@ -23,7 +23,7 @@ pub spec fn shows_points<Node: Copy>(
   points: [Point?],
 ) -> Bool {
   every number, node in nodes {
-    if is_in_use(graph, number) { is_at(place(points, number), position(node)) }
+    if is_in_use(graph, number) { is_same_place(place(points, number), position(node)) }
   }
 }
 
@@ -35,7 +35,7 @@ pub proof fn fits_alike<Edge: Copy, Node: Copy>(
   nodes: [Node],
   graph: Graph,
 ) {
-  require is_renaming(input, is_before, nodes, graph)
+  require is_numbered_and_named(input, is_before, nodes, graph)
   claim (every number, node in nodes {
     if is_in_use(graph, number) { is_on_sheet(position(node)) }
   })
@@ -52,7 +52,8 @@ pub proof fn fits_alike<Edge: Copy, Node: Copy>(
   }
 }
 
-spec fn stands_for<Node: Copy>(nodes: [Node], graph: Graph, number: Int, node: Node) -> Bool {
+// Whether a number has an edge, and this is the very value that results show for it.
+spec fn is_name_of<Node: Copy>(nodes: [Node], graph: Graph, number: Int, node: Node) -> Bool {
   0 <= number < nodes.size and is_in_use(graph, number) and identical(nodes[number], node)
 }
 
@@ -63,8 +64,9 @@ proof fn first_name_is_shown<Edge: Copy, Node: Copy>(
   graph: Graph,
   node: Node,
 ) {
-  require is_renaming(input, is_before, nodes, graph), is_first_name(input, is_before, node)
-  claim stands_for(nodes, graph, number_of(input, graph, node), node)
+  require is_numbered_and_named(input, is_before, nodes, graph),
+    is_first_name(input, is_before, node)
+  claim is_name_of(nodes, graph, number_of(input, graph, node), node)
 }
 
 // The pen hops among the caller's positions just as it does among the tour's points.
@@ -83,9 +85,9 @@ pub proof fn are_alike<Edge: Copy, Node: Copy>(
   spec routes = tour.solution.routes
   spec trails = shown.trails
 
-  require is_renaming(input, is_before, nodes, graph), is_solution(graph, tour.solution)
+  require is_numbered_and_named(input, is_before, nodes, graph), is_solution(graph, tour.solution)
   require shows_solution(input.edges, nodes, tour.solution, shown)
-  require shows_points(position, nodes, graph, points), is_at(pen, home)
+  require shows_points(position, nodes, graph, points), is_same_place(pen, home)
   require rules.is_nearest_first(graph, points, pen, routes)
   require are_squared_hops(points, pen, routes, tour.squared_hops)
 
@@ -95,8 +97,8 @@ pub proof fn are_alike<Edge: Copy, Node: Copy>(
   }
 
   prove every at, route in routes {
-    stands_for(nodes, graph, route.start, trails[at].start)
-      and stands_for(nodes, graph, route.end, trails[at].end)
+    is_name_of(nodes, graph, route.start, trails[at].start)
+      and is_name_of(nodes, graph, route.end, trails[at].end)
   }
 
   prove every turn in 0..trails.size {

@@ -3,7 +3,7 @@ import ../core/graph { Graph }
 import ../core/promises { Input, is_end, is_step }
 import ../core/rules { tail }
 import ../euler { Step }
-import ./numbers { are_moves_of, is_copy, move_of, number_of }
+import ./numbers { are_moves_of, is_numbered, move_of, number_of }
 
 pub proof fn linked_alike<Edge: Copy, Node: Copy>(
   input: Input<Edge, Node>,
@@ -12,7 +12,7 @@ pub proof fn linked_alike<Edge: Copy, Node: Copy>(
   from: Node,
   to: Node,
 ) {
-  require is_copy(input, is_before, graph), is_end(input, from), is_end(input, to)
+  require is_numbered(input, is_before, graph), is_end(input, from), is_end(input, to)
 
   spec start = number_of(input, graph, from)
   spec end = number_of(input, graph, to)
@@ -40,7 +40,7 @@ pub proof fn connected_alike<Edge: Copy, Node: Copy>(
   is_before: fn(Node, Node) -> Bool,
   graph: Graph,
 ) {
-  require is_copy(input, is_before, graph)
+  require is_numbered(input, is_before, graph)
   claim promises.is_connected(input, is_before) == rules.is_connected(graph)
 
   if graph.links.size == 0 { return }
@@ -69,7 +69,7 @@ proof fn hub_is_alike<Edge: Copy, Node: Copy>(
   graph: Graph,
   hub: Node,
 ) {
-  require is_copy(input, is_before, graph), is_end(input, hub)
+  require is_numbered(input, is_before, graph), is_end(input, hub)
 
   spec number = number_of(input, graph, hub)
   claim promises.reaches_every_edge(input, is_before, [hub])
@@ -96,7 +96,7 @@ proof fn steps_link_numbers<Edge: Copy, Node: Copy>(
   steps: [Step<Edge>],
   to: Node,
 ) {
-  require is_copy(input, is_before, graph), is_end(input, from), is_end(input, to)
+  require is_numbered(input, is_before, graph), is_end(input, from), is_end(input, to)
   require promises.leads(input, is_before, :undirected, from, steps, to)
 
   spec start = number_of(input, graph, from)
@@ -115,7 +115,7 @@ proof fn moves_link_nodes<Edge: Copy, Node: Copy>(
   moves: [Size],
   to: Node,
 ) {
-  require is_copy(input, is_before, graph), is_end(input, from), is_end(input, to)
+  require is_numbered(input, is_before, graph), is_end(input, from), is_end(input, to)
   require rules.leads(
     graph,
     :undirected,

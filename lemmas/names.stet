@@ -5,7 +5,7 @@ import ../core/promises { Input, is_first_name, is_same }
 import ../core/rules { tail }
 import ../core/solution { Solution, is_solution }
 import ../euler { Cover }
-import ./answer { is_renaming, shows_solution }
+import ./answer { is_numbered_and_named, shows_solution }
 import ./report { is_in_use }
 
 pub proof fn are_first<Edge: Copy, Node: Copy>(
@@ -16,7 +16,7 @@ pub proof fn are_first<Edge: Copy, Node: Copy>(
   solution: Solution,
   shown: Cover<Edge, Node>,
 ) {
-  require is_renaming(input, is_before, nodes, graph),
+  require is_numbered_and_named(input, is_before, nodes, graph),
     is_solution(graph, solution),
     shows_solution(input.edges, nodes, solution, shown)
   claim promises.uses_first_names(input, is_before, shown)
@@ -47,7 +47,7 @@ pub proof fn name_is_first<Edge: Copy, Node: Copy>(
   graph: Graph,
   number: Int,
 ) {
-  require is_renaming(input, is_before, nodes, graph), is_in_use(graph, number)
+  require is_numbered_and_named(input, is_before, nodes, graph), is_in_use(graph, number)
   claim 0 <= number < nodes.size and is_first_name(input, is_before, nodes[number])
 
   prove every index, link in graph.links {

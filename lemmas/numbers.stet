@@ -5,8 +5,9 @@ import ../core/promises { Input, is_end, is_same, is_step, origin, target }
 import ../core/rules { head, is_move, tail }
 import ../euler { Step, Trail }
 
-// Whether a graph is the input, with a number in place of each end.
-pub spec fn is_copy<Edge: Copy, Node: Copy>(
+// Whether a graph is the input with a number in place of each end, and those compare as the ends
+// do. That's enough to match up paths, but says nothing of how a result names a number.
+pub spec fn is_numbered<Edge: Copy, Node: Copy>(
   input: Input<Edge, Node>,
   is_before: fn(Node, Node) -> Bool,
   graph: Graph,
@@ -44,7 +45,7 @@ pub proof fn end_has_its_number<Edge: Copy, Node: Copy>(
   graph: Graph,
   position: Int,
 ) {
-  require is_copy(input, is_before, graph), 0 <= position < input.ends.size
+  require is_numbered(input, is_before, graph), 0 <= position < input.ends.size
   claim number_of(input, graph, input.ends[position]) == tail(graph, position)
 }
 
@@ -55,7 +56,7 @@ pub proof fn ends_compare_by_number<Edge: Copy, Node: Copy>(
   a: Node,
   b: Node,
 ) {
-  require is_copy(input, is_before, graph), is_end(input, a), is_end(input, b)
+  require is_numbered(input, is_before, graph), is_end(input, a), is_end(input, b)
   claim is_before(a, b) == (number_of(input, graph, a) < number_of(input, graph, b))
   claim is_same(a, b, is_before) == (number_of(input, graph, a) == number_of(input, graph, b))
 }
@@ -66,7 +67,7 @@ pub proof fn step_matches_move<Edge: Copy, Node: Copy>(
   graph: Graph,
   step: Step<Edge>,
 ) {
-  require is_copy(input, is_before, graph), step.index < input.edges.size
+  require is_numbered(input, is_before, graph), step.index < input.edges.size
   claim is_end(input, origin(input, step)) and is_end(input, target(input, step))
   claim number_of(input, graph, origin(input, step)) == tail(graph, move_of(step))
   claim number_of(input, graph, target(input, step)) == head(graph, move_of(step))
@@ -82,7 +83,7 @@ pub proof fn steps_lead_as_moves_do<Edge: Copy, Node: Copy>(
   moves: [Size],
   end: Node,
 ) {
-  require is_copy(input, is_before, graph), is_end(input, start), is_end(input, end)
+  require is_numbered(input, is_before, graph), is_end(input, start), is_end(input, end)
   require are_moves_of(moves, steps), every step in steps { is_step(input, :undirected, step) }
   claim promises.leads(input, is_before, kind, start, steps, end)
     == rules.leads(graph, kind, number_of(input, graph, start), moves, number_of(input, graph, end))
@@ -138,7 +139,7 @@ pub proof fn cover_in_numbers<Edge: Copy, Node: Copy>(
   graph: Graph,
   trails: List<Trail<Edge, Node>>,
 ) {
-  require is_copy(input, is_before, graph), promises.is_cover(input, is_before, trails)
+  require is_numbered(input, is_before, graph), promises.is_cover(input, is_before, trails)
   claim any routes: List<Route> { rules.is_cover(graph, routes) and routes.size == trails.size }
   claim if trails.size == 1 and trails[0].is_closed { rules.has_circuit(graph) }
 
@@ -174,7 +175,7 @@ proof fn trail_in_numbers<Edge: Copy, Node: Copy>(
   graph: Graph,
   trail: Trail<Edge, Node>,
 ) {
-  require is_copy(input, is_before, graph), promises.is_trail(input, is_before, trail)
+  require is_numbered(input, is_before, graph), promises.is_trail(input, is_before, trail)
 
   spec route = route_of(input, graph, trail)
   claim rules.is_trail(graph, route) and are_moves_of(route.moves, trail.steps)

@@ -4,9 +4,9 @@ import ../core/promises { Input, is_end, is_same }
 import ../core/rules
 import ../core/solution { Solution, is_solution }
 import ../euler { Cover }
-import ./answer { is_renaming, shows_nodes, shows_solution }
+import ./answer { is_numbered_and_named, shows_nodes, shows_solution }
 import ./links
-import ./numbers { is_copy, number_of }
+import ./numbers { is_numbered, number_of }
 
 pub proof fn names_unbalanced<Edge: Copy, Node: Copy>(
   input: Input<Edge, Node>,
@@ -16,7 +16,7 @@ pub proof fn names_unbalanced<Edge: Copy, Node: Copy>(
   solution: Solution,
   shown: Cover<Edge, Node>,
 ) {
-  require is_renaming(input, is_before, nodes, graph),
+  require is_numbered_and_named(input, is_before, nodes, graph),
     is_solution(graph, solution),
     shows_solution(input.edges, nodes, solution, shown)
   claim promises.names_unbalanced(input, is_before, shown.unbalanced)
@@ -51,7 +51,7 @@ pub proof fn names_pieces<Edge: Copy, Node: Copy>(
   solution: Solution,
   shown: Cover<Edge, Node>,
 ) {
-  require is_renaming(input, is_before, nodes, graph),
+  require is_numbered_and_named(input, is_before, nodes, graph),
     is_solution(graph, solution),
     shows_solution(input.edges, nodes, solution, shown)
   claim promises.names_pieces(input, is_before, shown.pieces)
@@ -97,7 +97,7 @@ proof fn list_is_shown<Edge: Copy, Node: Copy>(
   numbered: [Size],
   shown: [Node],
 ) {
-  require is_renaming(input, is_before, nodes, graph), shows_nodes(nodes, numbered, shown)
+  require is_numbered_and_named(input, is_before, nodes, graph), shows_nodes(nodes, numbered, shown)
   require rules.is_rising(numbered), every number in numbered { is_in_use(graph, number) }
   claim every at, node in shown {
     is_end(input, node) and number_of(input, graph, node) == numbered[at]
@@ -120,7 +120,7 @@ proof fn balance_is_alike<Edge: Copy, Node: Copy>(
   graph: Graph,
   node: Node,
 ) {
-  require is_copy(input, is_before, graph), is_end(input, node)
+  require is_numbered(input, is_before, graph), is_end(input, node)
 
   spec number = number_of(input, graph, node)
   claim promises.is_unbalanced(input, is_before, node) == rules.is_unbalanced(graph, number)
@@ -136,7 +136,7 @@ proof fn degrees_are_alike<Edge: Copy, Node: Copy>(
   node: Node,
   size: Int,
 ) {
-  require is_copy(input, is_before, graph), is_end(input, node), 0 <= size <= input.edges.size
+  require is_numbered(input, is_before, graph), is_end(input, node), 0 <= size <= input.edges.size
 
   spec number = number_of(input, graph, node)
   claim range_list(0, size).count(index => is_same(input.ends[2 * index], node, is_before))
@@ -162,7 +162,7 @@ proof fn lowest_is_alike<Edge: Copy, Node: Copy>(
   graph: Graph,
   node: Node,
 ) {
-  require is_copy(input, is_before, graph),
+  require is_numbered(input, is_before, graph),
     is_end(input, node),
     rules.is_lowest_of_piece(graph, number_of(input, graph, node))
   claim promises.is_lowest_of_piece(input, is_before, node)

@@ -6,7 +6,7 @@ import ../core/promises { Input }
 import ../core/rules
 import ../core/solution { is_solution }
 import ../euler { Cover }
-import ./answer { is_renaming, shows_solution }
+import ./answer { is_numbered_and_named, shows_solution }
 
 // This holds under any order.
 pub proof fn is_begun_at<Edge: Copy, Node: Copy>(
@@ -23,7 +23,7 @@ pub proof fn is_begun_at<Edge: Copy, Node: Copy>(
   require shows_solution(input.edges, nodes, outset.solution, shown)
   require sets_out(graph, number, outset)
   require if number is some(found) and found < nodes.size {
-    lookup.only_stands_for(input.ends, is_before, nodes, graph.links, found, start)
+    lookup.matches_each_mention(input.ends, is_before, nodes, graph.links, found, start)
   }
 
   claim if outset.is_start_used { promises.begins_at(input, is_before, shown.trails, start) }
@@ -39,7 +39,7 @@ pub proof fn is_not_passed_over<Edge: Copy, Node: Copy>(
   outset: Outset,
   shown: Cover<Edge, Node>,
 ) {
-  require is_renaming(input, is_before, nodes, graph), is_solution(graph, outset.solution)
+  require is_numbered_and_named(input, is_before, nodes, graph), is_solution(graph, outset.solution)
   require shows_solution(input.edges, nodes, outset.solution, shown)
   require sets_out(graph, number, outset)
   require lookup.misses_no_end(input.ends, is_before, graph.links, number, start)
