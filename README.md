@@ -1,8 +1,20 @@
 # euler
 
-Covers every edge of a directed or undirected multigraph exactly once, with the fewest possible trails, by Hierholzer's algorithm. If a single circuit exists, that's the result. If not, it names the nodes that prevent one. Loops and parallel edges are fine. A cover can begin at a [preferred start](#a-preferred-start), such as a depot. For a plotter, it can also [plan](#plans) the pen's way from trail to trail.
+This Stet package finds the fewest trails that together travel every edge of a graph exactly once. A pen plotter can use it to lift the pen as seldom as possible, and a sequence assembler to chain overlapping fragments. If a single circuit exists, that's the result, and if not, it names the nodes that prevent one. Edges may be directed or undirected, and loops and parallel edges are fine.
 
-Add it to a Stet program with `stet add DIR local/euler`, where DIR is this folder. This program chains overlapping fragments, each of which is an edge from its first two letters to its last two:
+Those trails are called a *cover*. A cover can begin at a [preferred start](#a-preferred-start), such as a depot, and a [plan](#plans) puts its trails in order for a pen. The main rules are [proved](#whats-proved), within [some limits](#where-the-proofs-stop).
+
+## Getting started
+
+Make a program, and add the package to it. DIR is the folder that this README is in.
+
+```sh
+stet new fragments tool empty
+cd fragments
+stet add DIR local/euler
+```
+
+Put this in src/main.stet. It chains overlapping fragments, each of which is an edge from its first two letters to its last two:
 
 ```stet
 import local/euler
@@ -13,17 +25,26 @@ fn main() {
   for trail in found.trails {
     var sequence = "{trail.start}"
     for step in trail.steps { sequence.add(step.edge[2..]) }
-    Console.print(sequence)  // GATTACA
+    Console.print(sequence)
   }
 
   // The sequence isn't a ring, because of its two ends.
-  Console.print(found.unbalanced.join(" "))  // CA GA
+  Console.print(found.unbalanced.join(" "))
 }
 ```
 
-demo/main.stet plans a pen plotter's strokes on an undirected graph. Run it with `stet run demo/main.stet`.
+Then `stet run src/main.stet` prints:
 
-## Calls
+```text
+GATTACA
+CA GA
+```
+
+For a larger example, run `stet run demo/main.stet` in the package's own folder. It plans a pen plotter's strokes.
+
+## Covers
+
+There are two calls for a plain cover, depending on whether your nodes are numbered.
 
 | Call | Its nodes | Its time |
 |-|-|-|
@@ -32,14 +53,14 @@ demo/main.stet plans a pen plotter's strokes on an undirected graph. Run it with
 
 `kind` is `:directed` or `:undirected`, and `ends(edge)` returns an edge's first and second ends.
 
-`is_before(a, b)` is a strict order, as for a sort, and two nodes are the same if neither is before the other. It's a panic if the order misplaces an end among the nodes, as `<=`, `==` or a NaN can, or would make a trail jump. But [not every fault is noticed](#whats-checked-at-run-time). So keep NaN out of float coordinates, and round nearby points to a grid in `ends` instead of comparing with a tolerance.
+`is_before(a, b)` is a strict order, as for a sort, and two nodes are the same if neither is before the other. A faulty order causes a panic if it's noticed, but [some go unnoticed](#faulty-orders). So keep NaN out of float coordinates, and round nearby points to a grid in `ends` instead of comparing with a tolerance.
 
 Both calls return a `Cover`:
 
 | Member | What it is |
 |-|-|
 | `trails` | Each has a `start` and an `end` node, `is_closed`, and one or more `steps` |
-| A step | A copy of your `edge`, its `index` in your list, and its `direction`: `:forward` from the first end, or `:backward` |
+| A step | A copy of your `edge`, its `index` in your list, and its `direction`: `:forward` from the first end, or `:backward`. A loop is always forward |
 | `is_circuit()` | Whether there's just one trail, and it's closed |
 | `unbalanced` | The nodes of odd degree, or with unequal incoming and outgoing edges if directed, in order |
 | `pieces` | The lowest node of each piece if the edges are disconnected, in order, and otherwise empty. Directions are ignored |
@@ -47,8 +68,6 @@ Both calls return a `Cover`:
 With no edges, all three lists are empty and `is_circuit()` is false.
 
 The same input always gives the same cover. Open trails come first and then closed ones, each in the order of their starting nodes.
-
-A plain cover doesn't recurse. On a small server, a million edges took from under 0.1 s for one long path to about 0.7 s for a sparse random graph. Ten million took 10 to 20 times as long.
 
 ## A preferred start
 
@@ -124,7 +143,7 @@ hop 1, draw (0, 2) to (10, 2)
 2 in all
 ```
 
-The calls are `plan(edges, kind, ends, is_before, position, home)` and `plan_numbered(edges, kind, node_count, ends, position, home)`. `position(node)` is called once for each node that has an edge. Different nodes may share a position, and their trails stay separate. Both calls return a `Plan`:
+The calls are `plan(edges, kind, ends, is_before, position, home)` and `plan_numbered(edges, kind, node_count, ends, position, home)`. `position(node)` is called once for each node that has an edge, and never for any other. Different nodes may share a position, and their trails stay separate. Both calls return a `Plan`:
 
 | Member | What it is |
 |-|-|
@@ -145,81 +164,20 @@ Nearness is compared exactly. A tie goes to the trail that's earlier in the plai
 
 Coordinates run from -1,000,000,000 to 1,000,000,000. Any other fails with `OutOfRange`, which is `:home` if that's out of range, and otherwise `:node(node)` for the lowest such node. `UnknownNode` comes before either. A failure can't hold a borrow, so if your nodes borrow from the edges, tell `plan` how to copy one, as in `name: node => "{node}"`.
 
-### Its time
+## Limits
 
-On a small server, a million edges took 1 to 5 s as rows of dashes, scattered dashes or boxes, tight clusters far apart, all on one line, or all at one position. Directed lines that all end at one point took up to 8 s.
+### Slow drawings
 
-The hardest drawings have directed trails whose starts crowd along a line or a curve, and whose ends are scattered away from it. The pen then searches from a new place each time, and thousands of starts are nearly the nearest.
+On a small server, a million edges are covered in about a second, and most drawings of that size are planned in 1 to 16 s. That includes trails that start along a straight line or a circle, wherever they end.
 
-| A million directed lines that start along | And end | Took |
-|-|-|-|
-| A slanted line | On alternate sides, like a feather's barbs, or at two far points in turn | 2 to 6 s |
-| A straight line, at eight slopes and spacings | At random, near or far, on either side | 3 to 12 s |
-| A slanted line, with up to hundreds at each point | At any distance, on either side | 8 to 11 s |
-| A circle | At its center, near it, or anywhere inside | 6 to 16 s |
-| An ellipse, twice as wide as it's high | Near its center | 3 s |
-| A gear with 50,000 fine teeth | Near its center | 107 s |
+Two kinds of drawing can take minutes to plan. Both have directed trails that end far from where they start, so that the pen searches from a new place each time, and thousands of starts are nearly the nearest.
 
-**So starts along a curve that isn't a circle can take minutes,** if much of it is about equally far from where the trails end. The gear is the worst curve that was measured, and its time grows almost as the square of its size: 8 s for 250,000 lines and 34 s for 500,000. Undirected, it takes about 5 s.
+- **The starts lie along a curve that isn't a circle,** and much of it is about equally far from where the trails end. The worst curve that was measured is a gear with fine teeth. It took 8 s for 250,000 lines, 34 s for 500,000 and 107 s for a million, or about 5 s if they were undirected.
+- **The starts fill a patch,** and the trails end far off on both sides, at varied distances. A million lines from a square 1,000 wide took 32 s. The worst drawing of all was a slanted ribbon, 10,000 long and about 280 wide, which took 24 s for 250,000 lines, 50 s for 500,000 and 222 s for a million.
 
-**So can starts that fill a patch,** if the trails end far off on both sides, at varied distances. A million directed lines from a square 1,000 wide took 32 s. The worst drawing of all was a slanted ribbon, 10,000 long and about 280 wide, which took 24 s for 250,000 lines, 50 s for 500,000 and 222 s for a million.
+### Faulty orders
 
-## Releasing your program
-
-`stet release` doesn't prove the package's claims again, whichever calls you make and whatever your nodes are. Each example here was released in under 2 s and 300 MB, and so was a plan whose nodes are of a recursive type. The exception is if a `must` line of yours, such as `must not panic`, needs one of those claims.
-
-## What's proved
-
-These rules are proved for every graph, in terms of your own edges and nodes, if your order is valid. The proofs are for sample types of edge and node: see [where the proofs stop](#where-the-proofs-stop).
-
-**Every cover and plan,** with or without a preferred start:
-
-- Every edge is travelled exactly once, and never backward if it's directed.
-- Each step starts where the one before it ended, and a trail's `start`, `end` and `is_closed` are right.
-- No cover has fewer trails, and `is_circuit()` is true just when a single circuit exists.
-- The report has exactly the unbalanced nodes, and if the edges are disconnected, the lowest node of each piece, both in order. So it's empty just when there's a circuit or there are no edges.
-- If your order can't tell several values apart, that node is named as the edges first mention it.
-
-**A preferred start:**
-
-- If `is_start_used` is true, the first trail's `start` is that node, and its first step leaves from there.
-- If it's false, you get just what the plain call returns, and none of those trails [may begin](#plans) there.
-
-**A plan:**
-
-- The pen never hops to a place when a trail not yet drawn could begin at a nearer one.
-- Each of `hops` is the distance from the pen to its trail's start, as the F64 square root of the exact square.
-
-**Failures:**
-
-- `cover_numbered` and `cover_numbered_from` fail just when an edge has an end out of range, whatever the start. `UnknownNode` names the first such end.
-- A plan fails just when a numbered end is unknown, or the home or a node with an edge is out of range. Which failure you get is only tested.
-
-**Finishing,** once the nodes are numbered:
-
-- Finding the trails always ends and never panics, with or without a preferred start. No trail is too long for the stack.
-- Ordering a plan's trails always ends, and could only panic by running out of stack. It recurses about 15 levels deep for a million places, but that depth isn't proved, and nor is the time that it takes.
-
-The claims are on the six calls in euler.stet, in terms that core/promises.stet defines, and lemmas/ has the reasoning. Those about finishing are on `solve`, `solve_from` and `nearest_first` in core/.
-
-### Where the proofs stop
-
-- **Types.** Generic code is only proved for particular types, and proved.stet has these. Other types, including your own records, run the same code with no proof of their own.
-
-  | Call | With edges of one sample record type, its nodes are | With Text edges, its nodes are |
-  |-|-|-|
-  | `cover` | Ints, Text, or a sample record of floats | A borrowed Str |
-  | `cover_from` | Text, or that record of floats | A borrowed Str |
-  | `plan` | Positions | A borrowed Str |
-  | The three numbered calls | Ints | |
-
-- **Your functions.** For those types, the proofs cover any `ends`, `is_before` and `position` that have no effects.
-- **Your order.** It has to be a valid strict order on the ends that you give, and on a preferred start together with them. If it isn't, you may get extra trails, a wrong report or `is_circuit()`, a start that's passed over, or a plan that misses a nearer place or a position that's out of range. It's still proved that each edge is travelled once, in a direction that it allows. No end is misplaced, trails still don't jump, and a used start is still where the first one begins, but only as far as that order can tell, and because those are [checked on every call](#whats-checked-at-run-time).
-- **Calls that return.** That a whole call ends and never panics is proved only for plain covers of edges that are pairs of Ints, ordered by `<`. Running out of memory isn't covered.
-
-## What's checked at run time
-
-On every call, `cover`, `cover_from` and `plan` check your order in three ways, and panic if it fails any. A valid order passes them all.
+On every call, `cover`, `cover_from` and `plan` check your order in three ways, and panic if it fails any. A valid order passes them all, and it only has to be valid on the ends that it's given.
 
 - It mustn't put any edge's first end before itself, as `<=` and `==` do.
 - Take the different nodes that were found, from lowest to highest. Each end of each edge has to be the same as its own node, after the node just below and before the node just above, and not also the other way round with either.
@@ -237,14 +195,63 @@ So a trail never jumps, as far as your order can tell nodes apart. `<` on floats
 
 `cover_from` also checks, on every call, that your start is the same as every mention of its node, and doesn't use it otherwise. A start that's NaN is only noticed if it matches several nodes.
 
+### Releasing your program
+
+`stet release` doesn't prove the package's claims again, whichever calls you make and whatever your nodes are, so it takes seconds. The exception is if a `must` line of yours, such as `must not panic`, needs one of those claims.
+
+## What's proved
+
+These rules are proved for every graph, in terms of your own edges and nodes, if your order is valid. The proofs are for sample types of edge and node: see [where the proofs stop](#where-the-proofs-stop).
+
+Every cover and plan keeps these rules, with or without a preferred start:
+
+- Every edge is travelled exactly once, and never backward if it's directed.
+- Each step starts where the one before it ended, and a trail's `start`, `end` and `is_closed` are right.
+- No cover has fewer trails, and `is_circuit()` is true just when a single circuit exists.
+- The report has exactly the unbalanced nodes, and if the edges are disconnected, the lowest node of each piece, both in order. So it's empty just when there's a circuit or there are no edges.
+- If your order can't tell several values apart, that node is named as the edges first mention it.
+
+A preferred start adds two:
+
+- If `is_start_used` is true, the first trail's `start` is that node, and its first step leaves from there.
+- If it's false, you get just what the plain call returns, and none of those trails [may begin](#plans) there.
+
+A plan adds two of its own:
+
+- The pen never hops to a place when a trail not yet drawn could begin at a nearer one.
+- Each of `hops` is the distance from the pen to its trail's start, as the F64 square root of the exact square.
+
+These say when a call fails:
+
+- `cover_numbered` and `cover_numbered_from` fail just when an edge has an end out of range, whatever the start. `UnknownNode` names the first such end.
+- A plan fails just when a numbered end is unknown, or the home or a node with an edge is out of range. Which failure you get is only tested.
+
+Once the nodes are numbered, these say that the work finishes:
+
+- Finding the trails always ends and never panics, with or without a preferred start. No trail is too long for the stack.
+- Ordering a plan's trails always ends, and could only panic by running out of stack. It recurses about 15 levels deep for a million places, but that depth isn't proved, and nor is the time that it takes.
+
+### Where the proofs stop
+
+- **Types.** Generic code is only proved for particular types, and proved.stet has these. Other types, including your own records, run the same code with no proof of their own.
+
+  | Call | With edges of one sample record type, its nodes are | With Text edges, its nodes are |
+  |-|-|-|
+  | `cover` | Ints, Text, or a sample record of floats | A borrowed Str |
+  | `cover_from` | Text, or that record of floats | A borrowed Str |
+  | `plan` | Positions | A borrowed Str |
+  | The three numbered calls | Ints | |
+
+- **Your functions.** For those types, the proofs cover any `ends`, `is_before` and `position` that have no effects.
+- **Your order.** It has to be a valid strict order on the ends that you give, and on a preferred start together with them. If it isn't, you may get extra trails, a wrong report or `is_circuit()`, a start that's passed over, or a plan that misses a nearer place or a position that's out of range. It's still proved that each edge is travelled once, in a direction that it allows. No end is misplaced, trails still don't jump, and a used start is still where the first one begins, but only as far as that order can tell, and because those are [checked on every call](#faulty-orders).
+- **Calls that return.** That a whole call ends and never panics is proved only for plain covers of edges that are pairs of Ints, ordered by `<`. Running out of memory isn't covered.
+
 ## What's only tested
 
-- **Linear time.** bench/shapes.stet has ten shapes that would take quadratic time if work were repeated, or overflow a recursion. test/growth.sh fails if `cover_numbered` runs over 10% more instructions for each edge at 128,000 edges than at 2,000. test/growth_from.sh does the same for `cover_numbered_from`. They need valgrind, and are skipped without it. test/large.stet checks covers of a million edges, with and without a preferred start, and fails if one takes over 21 s of CPU time, or a ring over 10 s.
-- **Calls of your functions.** `ends` is called once for each edge, and `is_before` about as often as one sort needs, plus up to six times for each end to check its place (tests/calls.tests).
-- **Ties.** That covers the order of the trails, and that a loop is travelled forward.
-- **The rest of a preferred start.** When it's used, that the trails are the plain cover's, which one comes first, where a closed one begins, and the order of the others are compared with a slow model in tests/preferred.tests. Small graphs there also show that a start is only passed over when it would take an extra trail.
-- **The rest of a plan.** That its trails are the plain cover's, how its ties go, which way a closed trail goes round, and its `total` are compared with a slow model in tests/pen.tests. Which failure you get, and that `position` is called once for each node with an edge, have tests of their own.
-- **A plan's time.** test/plans.sh plans a million edges in ten shapes. It fails if rows of dashes, a feather or lines to two far points take over 10 s of CPU time, or another shape over 25 s. slow/plans.sh does that for every shape in bench/drawings.stet, and allows the gear 300 s. test/slants.sh allows 5 s for 200,000 lines from each of ten random lines and ten random arcs. test/crowds.sh allows 25 s for a million lines whose starts crowd along a slant, and 8 s for 200,000 from each of ten random ones.
-- **Your release.** test/release.sh releases programs that make all six calls, and fails if one takes over 30 s or has to prove a claim.
+- **Time.** Tests count instructions to check that a numbered cover's work is linear, and put limits on the time of covers and plans of a million edges, and of your release.
+- **Calls of your functions.** `ends` is called once for each edge, and `position` once for each node with an edge. `is_before` is called about as often as one sort needs, plus up to six times for each end to check its place.
+- **Ties.** The order of a cover's trails is only tested, and so is that a loop is travelled forward.
+- **The rest of a preferred start.** A slow model checks that the trails are the plain cover's, which one comes first, where a closed one begins, and the order of the others. Small graphs also show that a start is only passed over when it would take an extra trail.
+- **The rest of a plan.** A slow model checks that its trails are the plain cover's, how its ties go, which way a closed trail goes round, and its `total`. Which failure you get has tests of its own.
 
-tests/ also compares `cover` and `cover_numbered` with plain models, and small graphs with a search of every order of their edges. Those graphs have numbers and text as nodes, and orders under which different values are the same node. tests/faulty.tests tries NaNs and faulty orders, and compares what's refused with a plain model of a misplaced end.
+To run the proofs and the tests, use `stet prove --thorough` and then `stet test --thorough --scripts`. [AGENTS.md](AGENTS.md) says where everything is.

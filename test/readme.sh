@@ -3,15 +3,9 @@
 set -eu
 . helpers/caller.sh
 
-block stet 1 > src/main.stet
-stet build src/main.stet --dev -o example
-test "$(./example)" = "GATTACA
-CA GA"
-
-block stet 2 > src/main.stet
-stet build src/main.stet --dev -o example
-test "$(./example)" = "$(block text 1)"
-
-block stet 3 > src/main.stet
-stet build src/main.stet --dev -o example
-test "$(./example)" = "$(block text 2)"
+# Each example is followed by what it prints.
+for number in 1 2 3; do
+  block stet $number > src/main.stet
+  stet build src/main.stet --dev -o example
+  test "$(./example)" = "$(block text $number)"
+done
