@@ -224,9 +224,10 @@ proof fn ordered_nodes_compare_alike<Node: Exact>(
       is_before(a, b) == (number_at(links, one) < number_at(links, other))
     }
   } by {
-    // Each end is the same as the node that its number stands for, so it compares as that does.
     x = nodes[number_at(links, one)]
     y = nodes[number_at(links, other)]
+
+    // Each end is the same as the node that its number stands for, so it compares as that does.
     prove is_before(a, b) == is_before(x, y)
 
     // The nodes are in the order of their numbers.

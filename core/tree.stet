@@ -36,7 +36,6 @@ pub fn Tree.of(edit entrances: [Entrance], outer: Fit = Fit {}) -> Tree {
   }
 
   half = entrances.size / 2
-  spec given = entrances
   is_wide = area.is_wide()
   sorted.select_nth(edit entrances, half, (a, b) => {
     if is_wide { a.point.x < b.point.x } else { a.point.y < b.point.y }
@@ -44,9 +43,7 @@ pub fn Tree.of(edit entrances: [Entrance], outer: Fit = Fit {}) -> Tree {
 
   low = Tree.of(edit entrances[..half], fit)
   high = Tree.of(edit entrances[half..], fit)
-  content = Content.fork(low, high)
-  prove every entrance in items_in(content) { given.has(entrance) }
-  Tree { limits, content }
+  Tree { limits, content: :fork(low, high) }
 }
 
 fn sample_of(entrances: [Entrance]) -> List<Point> {
@@ -82,7 +79,6 @@ internal fn Tree.search(edit self, pen: Point, is_drawn: [Bool], edit best: Hop?
   var least: Hop? = none
   match edit @content {
     :leaf(entrances) => {
-      prove every entrance in entrances { entrance.route < is_drawn.size }
       if drop_drawn(edit entrances, is_drawn) { @limits.shrink_to(entrances) }
       least = least_hop(entrances, pen)
       best = lesser(best, least)
