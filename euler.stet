@@ -77,7 +77,7 @@ pub fn cover<Edge: Copy, Node: Copy>(
   Numbering { nodes, links, mentions } = checked_numbering(edges, ends, is_before)
   numbered = Graph { kind, node_count: nodes.size, links }
   found = cover_graph(edges, nodes, numbered)
-  proof answer.keeps_promises(input, is_before, nodes, numbered, solve(numbered), found)
+  proof answer.keeps_promises_if_valid(input, is_before, nodes, numbered, solve(numbered), found)
   refuse_jumps(found.trails, mentions, is_before)
   found
 }
@@ -167,7 +167,7 @@ pub fn cover_from<Edge: Copy, Node: Copy>(
   numbered = Graph { kind, node_count: nodes.size, links }
   outset = solve_from(numbered, number)
   found = cover_of(edges, nodes, outset.solution)
-  proof answer.keeps_promises(input, is_before, nodes, numbered, outset.solution, found)
+  proof answer.keeps_promises_if_valid(input, is_before, nodes, numbered, outset.solution, found)
   refuse_jumps(found.trails, mentions, is_before)
   prove if cover(edges, kind, ends, is_before) returns plain {
     outset.is_start_used or identical(found, plain)
@@ -305,7 +305,7 @@ pub fn plan<Edge: Copy, Node: Copy, Name: Owned>(
   prove rules.is_placed(numbered, points)
   drawn = nearest_first(numbered, points, pen)
   found = cover_of(edges, nodes, drawn.solution)
-  proof answer.keeps_promises(input, is_before, nodes, numbered, drawn.solution, found)
+  proof answer.keeps_promises_if_valid(input, is_before, nodes, numbered, drawn.solution, found)
   refuse_jumps(found.trails, mentions, is_before)
   proof if is_order {
     hops.are_alike(input, is_before, position, home, nodes, numbered, points, pen, drawn, found)

@@ -70,31 +70,42 @@ pub proof fn keeps_promises<Edge: Copy, Node: Copy>(
   solution: Solution,
   shown: Cover<Edge, Node>,
 ) {
-  require graph.kind == input.kind, graph.links.size == input.edges.size
-  require is_solution(graph, solution), shows_solution(input.edges, nodes, solution, shown)
-
-  // Under any order, only the check for jumps is needed to make the cover sound.
-  claim promises.has_each_edge_once(input, shown.trails)
-  claim if every node in nodes { is_end(input, node) } {
-    every trail in shown.trails { order.is_made_of(input, trail) }
-  }
-
-  claim if is_numbered_and_named(input, is_before, nodes, graph) {
-    promises.is_sound(input, is_before, shown)
-  }
-
-  claim if is_numbered_and_named(input, is_before, nodes, graph) {
-    promises.is_best_and_explained(input, is_before, shown)
-  }
-
-  keeps_each_edge(input, nodes, graph, solution, shown)
-  if not is_numbered_and_named(input, is_before, nodes, graph) { return }
+  require is_numbered_and_named(input, is_before, nodes, graph), is_solution(graph, solution)
+  require shows_solution(input.edges, nodes, solution, shown)
+  claim promises.is_sound(input, is_before, shown)
+  claim promises.is_best_and_explained(input, is_before, shown)
 
   is_a_cover(input, is_before, nodes, graph, solution, shown)
   has_the_fewest_trails(input, is_before, nodes, graph, solution, shown)
   report.names_unbalanced(input, is_before, nodes, graph, solution, shown)
   report.names_pieces(input, is_before, nodes, graph, solution, shown)
   names.are_first(input, is_before, nodes, graph, solution, shown)
+}
+
+// The same if the order is valid. If it isn't, only the check for jumps is left to make it sound.
+pub proof fn keeps_promises_if_valid<Edge: Copy, Node: Copy>(
+  input: Input<Edge, Node>,
+  is_before: fn(Node, Node) -> Bool,
+  nodes: [Node],
+  graph: Graph,
+  solution: Solution,
+  shown: Cover<Edge, Node>,
+) {
+  spec is_valid = is_numbered_and_named(input, is_before, nodes, graph)
+
+  require graph.kind == input.kind, graph.links.size == input.edges.size
+  require is_solution(graph, solution), shows_solution(input.edges, nodes, solution, shown)
+  require every node in nodes { is_end(input, node) }
+
+  claim promises.has_each_edge_once(input, shown.trails)
+  claim every trail in shown.trails { order.is_made_of(input, trail) }
+  claim if is_valid { promises.is_sound(input, is_before, shown) }
+  claim if is_valid { promises.is_best_and_explained(input, is_before, shown) }
+
+  keeps_each_edge(input, nodes, graph, solution, shown)
+  if is_valid {
+    keeps_promises(input, is_before, nodes, graph, solution, shown)
+  }
 }
 
 proof fn keeps_each_edge<Edge: Copy, Node: Copy>(

@@ -162,6 +162,8 @@ spec fn route_of<Edge: Copy, Node: Copy>(
   graph: Graph,
   trail: Trail<Edge, Node>,
 ) -> Route {
+  opaque
+
   Route {
     start: Size.of(number_of(input, graph, trail.start)) else 0,
     end: Size.of(number_of(input, graph, trail.end)) else 0,
