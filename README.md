@@ -197,7 +197,7 @@ So a trail never jumps, as far as your order can tell nodes apart. `<` on floats
 
 ### Releasing your program
 
-`stet release` doesn't prove the package's claims again, whichever calls you make and whatever your nodes are, so it takes seconds. The exception is if a `must` line of yours, such as `must not panic`, needs one of those claims.
+`stet release` doesn't prove the package's claims again, whichever calls you make and whatever your nodes are, so it takes seconds. The exception is if a claim or a `must` line of yours, such as `must not panic`, needs one of those claims. With no cache, that takes about half a minute on a small server.
 
 ## What's proved
 

@@ -140,6 +140,10 @@ pub proof fn cover_in_numbers<Edge: Copy, Node: Copy>(
   trails: List<Trail<Edge, Node>>,
 ) {
   require is_numbered(input, is_before, graph), promises.is_cover(input, is_before, trails)
+
+  // The `any` only covers lists of this size. Without this line the lemma is still proved here, but
+  // not in a caller's release, which spends many seconds finding that out. See test/claims.sh.
+  require trails.size <= Size.max_items()
   claim any routes: List<Route> { rules.is_cover(graph, routes) and routes.size == trails.size }
   claim if trails.size == 1 and trails[0].is_closed { rules.has_circuit(graph) }
 
